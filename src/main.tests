@@ -1,0 +1,86 @@
+// These tests run the real main on a simulated network and clock.
+import tasks
+import server/scenarios { checkpoint, close, send_sigterm, write_bytes }
+import ./rejection { Rejection }
+
+fn with_server(scenario: fn()) {
+  scenarios.run(main, settings: ["--listen", "127.0.0.1:8090"], scenario)
+}
+
+// Sends text on the named connection, which stays open, and returns what arrives within a second.
+fn send(connection: Str, text: Str) -> Text {
+  write_bytes(connection, text, 1s).bytes().utf8_lossy()
+}
+
+// ## Sending
+
+test "batches add up by release, whoever sends them" with scenarios {
+  with_server(() => {
+    expect send("a", "BATCH v1 10000 1000 2\n3 0 1\n2 0\n") == "OK 50000 1000\n"
+    expect send("b", "BATCH v1 1000 500 1\n7 0\n") == "OK 57000 1500\n"
+    expect send("b", "BATCH v2 1000 500 0\n") == "OK 0 500\n"
+  })
+}
+
+test "a request that can't be read ends the connection, and counts for nothing" with scenarios {
+  with_server(() => {
+    cases: List<(Text, Rejection)> = [
+      ("HELLO\n", :bad_request),
+      ("BATCH v1 10 10\n", :bad_request),
+      ("BATCH é 10 10 0\n", :bad_release),
+      ("BATCH v1 0 10 0\n", :bad_number),
+      ("BATCH v1 10 0 0\n", :bad_number),
+      ("BATCH v1 10 10 100001\n", :bad_number),
+      ("BATCH v1 10 10 2\n1 0\n-1 0\n", :bad_number),
+      ("BATCH v1 10 10 2\n1 0\n1\n", :bad_stack),
+      ("BATCH v1 10 10 1\n1{" 0".repeat(1025)}\n", :bad_stack),
+      ("BATCH v1 10 10 1\n{"1".repeat(20_000)}\n", :too_large),
+    ]
+    for index, (request, reason) in cases {
+      reply = write_bytes("bad-{index}", request + "BATCH v1 10 10 0\n", 1s)
+      expect reply.bytes() == reason.reply() and reply.is_closed()
+    }
+
+    expect send("a", "BATCH v1 10 1 0\n") == "OK 0 1\n"
+  })
+}
+
+test "a batch that's cut off counts for nothing" with scenarios {
+  with_server(() => {
+    expect send("a", "BATCH v1 10 1000 2\n3 0\n3 0") == ""
+    close("a")
+    expect send("b", "BATCH v1 10 1 0\n") == "OK 0 1\n"
+  })
+}
+
+test "a batch that's refused partway through counts for nothing" with scenarios {
+  with_server(() => {
+    heaviest = "1000000000 0\n"
+    expect send("a", "BATCH v1 10000000 5 99\n{heaviest.repeat(99)}") == "OK 990000000000000000 5\n"
+    expect send("a", "BATCH v1 10000000 5 2\n{heaviest}{heaviest}")
+      == Rejection.too_much_time.reply()
+    expect send("a", "BATCH v1 10000000 5 1\n{heaviest}") == "OK 1000000000000000000 10\n"
+  })
+}
+
+test "batches that arrive together are each counted once" with scenarios {
+  with_server(() => {
+    replies = simulate(only: [], () => {
+      tasks.map_index(3, i => send("host-{i}", "BATCH v1 10 1 2\n1 0\n2 0\n"))
+    })
+
+    expect replies.sorted() == ["OK 30 1\n", "OK 60 2\n", "OK 90 3\n"]
+  })
+}
+
+// ## Stopping
+
+test "a shutdown doesn't wait for an idle sender" with scenarios {
+  with_server(() => {
+    expect send("a", "BATCH v1 10 1 0\n") == "OK 0 1\n"
+    since = checkpoint()
+    send_sigterm()
+    expect since.exit_codes() == [0]
+    expect checkpoint().at - since.at < 1000
+  })
+}

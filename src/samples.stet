@@ -1,0 +1,29 @@
+// What senders report, and how much processor time it stands for.
+
+pub const max_depth = 1_024
+
+// About 30,000 years of processor time. In nanoseconds, a large fleet would fill an Int in days.
+pub const max_micros = 1_000_000_000_000_000_000
+
+pub type Micros = Int where 0 <= it <= max_micros
+pub type Period = Int where 1 <= it <= 10_000_000  // Microseconds of processor time per sample.
+pub type Window = Int where 1 <= it <= 86_400_000  // Milliseconds on the sender's clock.
+pub type Count = Int where 1 <= it <= 1_000_000_000
+
+pub type ReleaseName = Text where 1 <= it.size <= 128 and it.bytes.all(c => c is '!'..='~')
+
+// A function's position in a table of names.
+pub type FunctionId = u32
+
+// A call stack that was seen `count` times. Its outermost function comes first.
+pub data Sample { count: Count, stack: List<FunctionId> }
+
+// All that one process was seen doing during `window`.
+pub data Batch { release: ReleaseName, period: Period, window: Window, samples: List<Sample> }
+
+// Samples are weighed by time and not by number, so that senders can choose their own rates.
+pub fn weight(count: Count, period: Period) -> Micros {
+  claim result == count * period
+
+  count * period
+}

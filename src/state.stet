@@ -1,0 +1,27 @@
+// The state that all connections share. A change runs on a draft, so if it fails or panics, the
+// state stays as it was and the other connections carry on.
+import shared_state { SharedState, Table, Visitor }
+import ./rejection { Rejection }
+import ./release { Release }
+import ./samples { Batch }
+
+const max_releases = 1_000
+
+pub shared port Shared = SharedState<State>
+
+pub type State { releases: Table<Text, Release> = Table() }
+
+fn State.visit_tables(edit self, edit visitor: Visitor) { @releases.visit(edit visitor) }
+
+pub fn new() -> SharedState<State> { shared_state.new(State {}, State.visit_tables) }
+
+pub fn State.release(self, name: Str) -> read Release { @releases.at(name) }
+
+// A release's first batch creates it.
+pub fn State.merge(edit self, batch: Batch) {
+  if @releases.size() >= max_releases and not @releases.has(batch.release) {
+    fail Rejection.too_many_releases
+  }
+
+  @releases.get_or_insert(batch.release, Release()).merge(batch)
+}

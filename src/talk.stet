@@ -1,0 +1,70 @@
+// Handles one connection: it reads each request, carries it out, and sends the reply.
+import net
+import shared_state
+import tasks
+import server/config
+import server/listener
+import ./protocol { max_line_size }
+import ./rejection { Rejection }
+import ./samples { Batch, Sample }
+import ./state { Shared }
+
+const max_frames_per_batch = 1_000_000
+
+pub const options: listener.Options = listener.Options {
+  idle_timeout: 15m,  // A sender is silent between its batches.
+  request_read_timeout: 60s,
+  shutdown_timeout: 4s,
+  limits: tasks.Limits { cpu: :per_slice(10s), memory: 256 << 20 },
+  files_per_connection: 0,
+}
+
+pub fn handle_connection(edit connection: listener.Connection) {
+  loop {
+    connection.mark_idle()  // A shutdown doesn't wait for a connection that is between requests.
+    reply = respond(edit connection) catch Rejection(reason) {
+      if reason.ends_connection { return connection.send(reason.reply()) }
+      reason.reply()
+    }
+
+    connection.send(reply)
+  }
+}
+
+fn respond(edit connection: listener.Connection) -> Text {
+  match protocol.parse_request(connection.read_line(max_line_size)) {
+    :batch(release, period, window, lines) =>
+      merge(Batch { release, period, window, samples: read_samples(edit connection, lines) })
+  }
+}
+
+fn read_samples(edit connection: listener.Connection, lines: Int) -> List<Sample> {
+  var received = List<Sample>(), frames = 0
+  for _ in 0..lines {
+    sample = protocol.parse_sample(connection.read_line(max_line_size))
+    frames += sample.stack.size
+    if frames > max_frames_per_batch { fail Rejection.too_large }
+    received.push(sample)
+  }
+
+  received
+}
+
+// The whole batch is one change, so nobody sees its samples without its window.
+fn merge(batch: Batch) -> Text {
+  if not config.has_memory_for_growth() { fail Rejection.out_of_memory }
+  shared_state.change(Shared, (state, _) => {
+    state.merge(batch)
+    merged = state.release(batch.release)
+    "OK {merged.cpu} {merged.observed_ms}\n"
+  })
+}
+
+// The listener calls this whenever a connection ends, unless handle_connection returned normally.
+pub fn send_goodbye(socket: net.Conn, reason: listener.EndReason) {
+  match reason {
+    :full => _ = Net.write(socket, "ERR busy the server has no room for this connection\n")
+    :too_long => _ = Net.write(socket, Rejection.too_large.reply())
+    :draining | :idle | :stopped(_) | :closed | :aborted => {}
+  }
+}
