@@ -1,9 +1,10 @@
 // All that's known about one release.
 import ./rejection { Rejection }
-import ./samples { Batch, Micros }
+import ./samples { Batch }
+import ./tree { Node }
 
 pub type Release {
-  pub readonly cpu: Micros = 0,
+  pub readonly root: Node = Node(),
   pub readonly observed_ms: Int = 0,  // The windows of all its batches, added up.
 }
 
@@ -13,7 +14,8 @@ pub fn Release.new() -> Release { Release {} }
 pub fn Release.merge(edit self, batch: Batch) {
   for sample in batch.samples {
     weight = samples.weight(sample.count, batch.period)
-    @cpu = Micros.of(@cpu + weight) else fail Rejection.too_much_time
+    if @root.total + weight > samples.max_micros { fail Rejection.too_much_time }
+    @root.add(sample.stack, weight)
   }
 
   @observed_ms += batch.window

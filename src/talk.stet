@@ -56,7 +56,7 @@ fn merge(batch: Batch) -> Text {
   shared_state.change(Shared, (state, _) => {
     state.merge(batch)
     merged = state.release(batch.release)
-    "OK {merged.cpu} {merged.observed_ms}\n"
+    "OK {merged.root.total} {merged.observed_ms}\n"
   })
 }
 

@@ -1,0 +1,56 @@
+// With so few functions, generated stacks often share a path or recurse.
+type FewFunctions = u32 where it < 3
+type Stacks = List<(List<FewFunctions>, u8)>
+
+fn ids(stack: [FewFunctions]) -> List<FunctionId> { stack.map(function => u32(function)) }
+
+fn tree_of(stacks: Stacks) -> Node {
+  var root = Node()
+  for (stack, weight) in stacks { root.add(ids(stack), weight) }
+  root
+}
+
+// Writes each child as function=total, followed by its own children in parentheses.
+fn Node.outline(self) -> Text {
+  @calls
+    .map(call => {
+      below = call.node.outline()
+      "{call.function}={call.node.total}" + if below.is_empty() { "" } else { "({below})" }
+    })
+    .join(" ")
+}
+
+// The path of every node below this one, with that node's own weight and total.
+fn Node.paths(self) -> List<(List<FunctionId>, Int, Int)> {
+  var found = List<(List<FunctionId>, Int, Int)>()
+  for call in @calls {
+    found.push(([call.function], call.node.own, call.node.total))
+    for (path, own, total) in call.node.paths() { found.push(([call.function] + path, own, total)) }
+  }
+
+  found
+}
+
+test "stacks share the nodes of the calls that they begin with" {
+  root = tree_of([([0, 2], 5), ([0, 1], 3), ([0], 1), ([0, 2], 2), ([1, 1], 4)])
+  expect root.outline() == "0=11(1=3 2=7) 1=4(1=4)"
+  expect root.total == 15 and root.size == 5
+}
+
+test "each path has one node, which weighs what its stacks do" (stacks: Stacks) {
+  var own = Map<List<FunctionId>, Int>(), total = Map<List<FunctionId>, Int>()
+  for (stack, weight) in stacks {
+    own.get_or_insert(ids(stack), 0) += weight
+    for depth in 1..=stack.size { total.get_or_insert(ids(stack[..depth]), 0) += weight }
+  }
+
+  expected = total.map((path, weight) => (copy path, own.get(path) else 0, weight))
+  expect tree_of(stacks).paths() == expected.sorted()
+}
+
+test "a copy of a tree isn't changed by later stacks" {
+  var root = tree_of([([0, 1], 1)])
+  before = copy root
+  root.add([0, 1, 2], 1)
+  expect before.outline() == "0=1(1=1)" and root.outline() == "0=2(1=2(2=1))"
+}
