@@ -12,10 +12,26 @@ fn send(connection: Str, text: Str) -> Text {
   write_bytes(connection, text, 1s).bytes().utf8_lossy()
 }
 
+// Gives the connection's next ids to these names, which are separated by spaces.
+fn name_functions(connection: Str, functions: Str) {
+  words = functions.words().list()
+  expect send(connection, "NAMES {words.size}\n{words.join("\n")}\n").starts_with("OK ")
+}
+
 // ## Sending
+
+test "each connection has its own table of names, which it can add to" with scenarios {
+  with_server(() => {
+    expect send("a", "NAMES 2\nmain\noperator new(unsigned long)\n") == "OK 2\n"
+    expect send("a", "NAMES 1\r\ngröße\r\nBATCH v1 10 1 1\n1 0 2\n") == "OK 3\nOK 10 1\n"
+    expect send("b", "BATCH v1 10 1 1\n1 0\n") == Rejection.bad_id.reply()
+  })
+}
 
 test "batches add up by release, whoever sends them" with scenarios {
   with_server(() => {
+    name_functions("a", "main parse")
+    name_functions("b", "main")
     expect send("a", "BATCH v1 10000 1000 2\n3 0 1\n2 0\n") == "OK 50000 1000\n"
     expect send("b", "BATCH v1 1000 500 1\n7 0\n") == "OK 57000 1500\n"
     expect send("b", "BATCH v2 1000 500 0\n") == "OK 0 500\n"
@@ -26,6 +42,10 @@ test "a request that can't be read ends the connection, and counts for nothing" 
   with_server(() => {
     cases: List<(Text, Rejection)> = [
       ("HELLO\n", :bad_request),
+      ("NAMES 1\n\n", :bad_name),
+      ("NAMES 1\nred\u{1b}[31m\n", :bad_name),
+      ("NAMES 1\n{"f".repeat(4097)}\n", :bad_name),
+      ("BATCH v1 10 10 1\n1 0 1\n", :bad_id),
       ("BATCH v1 10 10\n", :bad_request),
       ("BATCH é 10 10 0\n", :bad_release),
       ("BATCH v1 0 10 0\n", :bad_number),
@@ -37,6 +57,7 @@ test "a request that can't be read ends the connection, and counts for nothing" 
       ("BATCH v1 10 10 1\n{"1".repeat(20_000)}\n", :too_large),
     ]
     for index, (request, reason) in cases {
+      name_functions("bad-{index}", "main")
       reply = write_bytes("bad-{index}", request + "BATCH v1 10 10 0\n", 1s)
       expect reply.bytes() == reason.reply() and reply.is_closed()
     }
@@ -47,6 +68,7 @@ test "a request that can't be read ends the connection, and counts for nothing" 
 
 test "a batch that's cut off counts for nothing" with scenarios {
   with_server(() => {
+    name_functions("a", "main")
     expect send("a", "BATCH v1 10 1000 2\n3 0\n3 0") == ""
     close("a")
     expect send("b", "BATCH v1 10 1 0\n") == "OK 0 1\n"
@@ -55,6 +77,7 @@ test "a batch that's cut off counts for nothing" with scenarios {
 
 test "a batch that's refused partway through counts for nothing" with scenarios {
   with_server(() => {
+    name_functions("a", "main")
     heaviest = "1000000000 0\n"
     expect send("a", "BATCH v1 10000000 5 99\n{heaviest.repeat(99)}") == "OK 990000000000000000 5\n"
     expect send("a", "BATCH v1 10000000 5 2\n{heaviest}{heaviest}")
@@ -65,6 +88,7 @@ test "a batch that's refused partway through counts for nothing" with scenarios 
 
 test "batches that arrive together are each counted once" with scenarios {
   with_server(() => {
+    for i in 0..3 { name_functions("host-{i}", "main") }
     replies = simulate(only: [], () => {
       tasks.map_index(3, i => send("host-{i}", "BATCH v1 10 1 2\n1 0\n2 0\n"))
     })

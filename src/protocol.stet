@@ -1,4 +1,5 @@
 // Parses the lines that clients send. README.md lists the commands.
+import ./names { FunctionName }
 import ./rejection { Rejection }
 import ./samples { Count, FunctionId, Period, ReleaseName, Sample, Window }
 
@@ -7,35 +8,49 @@ pub const max_line_size = 16 << 10
 type LineCount = Int where 0 <= it <= 100_000
 
 // The first line of a request. `lines` says how many more belong to it.
-pub type Request = batch(release: ReleaseName, period: Period, window: Window, lines: LineCount)
+pub type Request =
+  | names(lines: LineCount)
+  | batch(release: ReleaseName, period: Period, window: Window, lines: LineCount)
 
 pub fn parse_request(line: [u8]) -> Request {
   text = line.utf8() else fail Rejection.bad_request
   match text.split(' ').list()[..] {
+    ["NAMES", lines] => :names(parse_line_count(lines))
     ["BATCH", release, period, window, lines] => :batch(
       parse_release(release),
       Period.of(parse_number(period)) else fail Rejection.bad_number,
       Window.of(parse_number(window)) else fail Rejection.bad_number,
-      LineCount.of(parse_number(lines)) else fail Rejection.bad_number,
+      parse_line_count(lines),
     )
     else => fail Rejection.bad_request
   }
 }
 
-// Reads a count and then a stack, as in "12 0 4 7".
-pub fn parse_sample(line: [u8]) -> Sample {
+pub fn parse_name(line: [u8]) -> FunctionName {
+  text = line.utf8() else fail Rejection.bad_name
+  FunctionName.of(text) else fail Rejection.bad_name
+}
+
+// Reads a count and then a stack, as in "12 0 4 7", from a sender that has sent `name_count` names.
+pub fn parse_sample(line: [u8], name_count: Size) -> Sample {
   (first, rest) = line.cut(' ')
   count = Count.of(parse_number(first)) else fail Rejection.bad_number
   ids = rest else fail Rejection.bad_stack
   var stack = List<FunctionId>()
   for word in ids.split(' ') {
     if stack.size == samples.max_depth { fail Rejection.bad_stack }
-    stack.push(u32.of(parse_number(word)) else fail Rejection.bad_number)
+    id = parse_number(word)
+    if id >= name_count { fail Rejection.bad_id }
+    stack.push(u32(id))
   }
 
   Sample { count, stack }
 }
 
 fn parse_number(word: [u8]) -> Int { word.parse_digits(10) else fail Rejection.bad_number }
+
+fn parse_line_count(word: Str) -> LineCount {
+  LineCount.of(parse_number(word)) else fail Rejection.bad_number
+}
 
 fn parse_release(word: Str) -> ReleaseName { ReleaseName.of(word) else fail Rejection.bad_release }

@@ -1,6 +1,7 @@
 // The state that all connections share. A change runs on a draft, so if it fails or panics, the
 // state stays as it was and the other connections carry on.
 import shared_state { SharedState, Table, Visitor }
+import ./names { SenderNames }
 import ./rejection { Rejection }
 import ./release { Release }
 import ./samples { Batch }
@@ -11,17 +12,19 @@ pub shared port Shared = SharedState<State>
 
 pub type State { releases: Table<Text, Release> = Table() }
 
-fn State.visit_tables(edit self, edit visitor: Visitor) { @releases.visit(edit visitor) }
+fn State.visit_tables(edit self, edit visitor: Visitor) {
+  @releases.visit_with_rows(edit visitor, Release.visit_tables)
+}
 
 pub fn new() -> SharedState<State> { shared_state.new(State {}, State.visit_tables) }
 
 pub fn State.release(self, name: Str) -> read Release { @releases.at(name) }
 
 // A release's first batch creates it.
-pub fn State.merge(edit self, batch: Batch) {
+pub fn State.merge(edit self, batch: Batch, sender: SenderNames) {
   if @releases.size() >= max_releases and not @releases.has(batch.release) {
     fail Rejection.too_many_releases
   }
 
-  @releases.get_or_insert(batch.release, Release()).merge(batch)
+  @releases.get_or_insert(batch.release, Release()).merge(batch, sender)
 }

@@ -4,6 +4,7 @@ import shared_state
 import tasks
 import server/config
 import server/listener
+import ./names { SenderNames }
 import ./protocol { max_line_size }
 import ./rejection { Rejection }
 import ./samples { Batch, Sample }
@@ -17,12 +18,14 @@ pub const options: listener.Options = listener.Options {
   shutdown_timeout: 4s,
   limits: tasks.Limits { cpu: :per_slice(10s), memory: 256 << 20 },
   files_per_connection: 0,
+  memory_per_connection: 1 << 20,  // A typical sender's table of names.
 }
 
 pub fn handle_connection(edit connection: listener.Connection) {
+  var sender = SenderNames()
   loop {
     connection.mark_idle()  // A shutdown doesn't wait for a connection that is between requests.
-    reply = respond(edit connection) catch Rejection(reason) {
+    reply = respond(edit connection, edit sender) catch Rejection(reason) {
       if reason.ends_connection { return connection.send(reason.reply()) }
       reason.reply()
     }
@@ -31,17 +34,30 @@ pub fn handle_connection(edit connection: listener.Connection) {
   }
 }
 
-fn respond(edit connection: listener.Connection) -> Text {
+fn respond(edit connection: listener.Connection, edit sender: SenderNames) -> Text {
   match protocol.parse_request(connection.read_line(max_line_size)) {
-    :batch(release, period, window, lines) =>
-      merge(Batch { release, period, window, samples: read_samples(edit connection, lines) })
+    :names(lines) => {
+      for _ in 0..lines {
+        sender.push(protocol.parse_name(connection.read_line(max_line_size)))
+      }
+
+      "OK {sender.names.size}\n"
+    }
+    :batch(release, period, window, lines) => {
+      received = read_samples(edit connection, lines, sender.names.size)
+      merge(Batch { release, period, window, samples: received }, sender)
+    }
   }
 }
 
-fn read_samples(edit connection: listener.Connection, lines: Int) -> List<Sample> {
+fn read_samples(
+  edit connection: listener.Connection,
+  lines: Int,
+  name_count: Size,
+) -> List<Sample> {
   var received = List<Sample>(), frames = 0
   for _ in 0..lines {
-    sample = protocol.parse_sample(connection.read_line(max_line_size))
+    sample = protocol.parse_sample(connection.read_line(max_line_size), name_count)
     frames += sample.stack.size
     if frames > max_frames_per_batch { fail Rejection.too_large }
     received.push(sample)
@@ -51,10 +67,10 @@ fn read_samples(edit connection: listener.Connection, lines: Int) -> List<Sample
 }
 
 // The whole batch is one change, so nobody sees its samples without its window.
-fn merge(batch: Batch) -> Text {
+fn merge(batch: Batch, sender: SenderNames) -> Text {
   if not config.has_memory_for_growth() { fail Rejection.out_of_memory }
   shared_state.change(Shared, (state, _) => {
-    state.merge(batch)
+    state.merge(batch, sender)
     merged = state.release(batch.release)
     "OK {merged.root.total} {merged.observed_ms}\n"
   })
