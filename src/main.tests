@@ -46,6 +46,8 @@ test "a request that can't be read ends the connection, and counts for nothing" 
       ("NAMES 1\nred\u{1b}[31m\n", :bad_name),
       ("NAMES 1\n{"f".repeat(4097)}\n", :bad_name),
       ("BATCH v1 10 10 1\n1 0 1\n", :bad_id),
+      ("TOP v1 hot 10\n", :bad_measure),
+      ("TOP v1 own 1001\n", :bad_number),
       ("BATCH v1 10 10\n", :bad_request),
       ("BATCH é 10 10 0\n", :bad_release),
       ("BATCH v1 0 10 0\n", :bad_number),
@@ -94,6 +96,39 @@ test "batches that arrive together are each counted once" with scenarios {
     })
 
     expect replies.sorted() == ["OK 30 1\n", "OK 60 2\n", "OK 90 3\n"]
+  })
+}
+
+// ## The hottest functions
+
+test "functions are ranked by own or total time, and merged by name across senders" with scenarios {
+  with_server(() => {
+    name_functions("a", "main parse print unused")
+    name_functions("b", "print main")
+    _ = send("a", "BATCH v1 10 1000 2\n5 0 1\n2 0 2\n")
+    _ = send("b", "BATCH v1 10 1000 1\n3 1 0\n")
+    expect send("r", "TOP v1 own 9\n") == "OK 2 100 2000\n50 50 parse\n50 50 print\n"
+    expect send("r", "TOP v1 total 2\n") == "OK 2 100 2000\n0 100 main\n50 50 parse\n"
+    expect send("r", "TOP v2 own 9\n") == Rejection.no_release.reply()
+  })
+}
+
+test "a recursive function counts once, even if its sender has two ids for it" with scenarios {
+  with_server(() => {
+    name_functions("a", "walk walk")
+    _ = send("a", "BATCH v1 10 1000 1\n1 0 1 0 1\n")
+    expect send("r", "TOP v1 total 9\n") == "OK 1 10 1000\n10 10 walk\n"
+  })
+}
+
+test "the host that's sampled more often doesn't look more expensive" with scenarios {
+  with_server(() => {
+    name_functions("slow", "encode")
+    name_functions("fast", "decode")
+    _ = send("slow", "BATCH v1 100000 1000 1\n6 0\n")
+    _ = send("fast", "BATCH v1 1000 1000 1\n500 0\n")
+    expect send("r", "TOP v1 own 9\n")
+      == "OK 2 1100000 2000\n600000 600000 encode\n500000 500000 decode\n"
   })
 }
 

@@ -6,11 +6,17 @@ import ./samples { Count, FunctionId, Period, ReleaseName, Sample, Window }
 pub const max_line_size = 16 << 10
 
 type LineCount = Int where 0 <= it <= 100_000
+type RowLimit = Int where 1 <= it <= 1_000
+
+pub type Measure = own | total
+
+pub type Query = top(release: ReleaseName, measure: Measure, limit: RowLimit)
 
 // The first line of a request. `lines` says how many more belong to it.
 pub type Request =
   | names(lines: LineCount)
   | batch(release: ReleaseName, period: Period, window: Window, lines: LineCount)
+  | query(Query)
 
 pub fn parse_request(line: [u8]) -> Request {
   text = line.utf8() else fail Rejection.bad_request
@@ -22,6 +28,8 @@ pub fn parse_request(line: [u8]) -> Request {
       Window.of(parse_number(window)) else fail Rejection.bad_number,
       parse_line_count(lines),
     )
+    ["TOP", release, measure, limit] =>
+      :query(:top(parse_release(release), parse_measure(measure), parse_row_limit(limit)))
     else => fail Rejection.bad_request
   }
 }
@@ -52,5 +60,11 @@ fn parse_number(word: [u8]) -> Int { word.parse_digits(10) else fail Rejection.b
 fn parse_line_count(word: Str) -> LineCount {
   LineCount.of(parse_number(word)) else fail Rejection.bad_number
 }
+
+fn parse_row_limit(word: Str) -> RowLimit {
+  RowLimit.of(parse_number(word)) else fail Rejection.bad_number
+}
+
+fn parse_measure(word: Str) -> Measure { Measure.from_name(word) else fail Rejection.bad_measure }
 
 fn parse_release(word: Str) -> ReleaseName { ReleaseName.of(word) else fail Rejection.bad_release }

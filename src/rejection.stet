@@ -5,12 +5,14 @@
 pub table Rejection  | ends_connection: Bool | message: Str {
   bad_request        | true                  | "no such command, or the wrong number of arguments"
   bad_number         | true                  | "a number is malformed or out of range"
+  bad_measure        | true                  | "a measure is own or total"
   bad_release        | true                  | "a release is 1 to 128 visible ASCII characters"
   bad_name           | true                  | "a function's name is 1 to 4096 bytes of printable UTF-8"
   bad_id             | true                  | "this connection hasn't named that function"
   bad_stack          | true                  | "a stack has 1 to 1024 functions"
   too_large          | true                  | "the request is too large"
   too_many_names     | true                  | "this connection's table of names is full"
+  no_release         | false                 | "there is no such release"
   too_many_functions | false                 | "the release has no room for another function"
   too_many_releases  | false                 | "there is no room for another release"
   too_much_time      | false                 | "the release can't count any more time"

@@ -1,14 +1,12 @@
 // All that's known about one release.
 import shared_state { Visitor }
 import ./names { ReleaseNames, SenderNames }
-import ./rejection { Rejection }
+import ./profile { Profile }
 import ./samples { Batch, FunctionId }
-import ./tree { Node }
 
 pub type Release {
   pub readonly names: ReleaseNames = ReleaseNames(),
-  pub readonly root: Node = Node(),
-  pub readonly observed_ms: Int = 0,  // The windows of all its batches, added up.
+  pub readonly profile: Profile = Profile(),
 }
 
 pub fn Release.new() -> Release { Release {} }
@@ -21,10 +19,8 @@ pub fn Release.merge(edit self, batch: Batch, sender: SenderNames) {
   for sample in batch.samples {
     stack =
       sample.stack.map(id => our_ids.get_or_insert_by(id, () => @names.intern(sender.names[id])))
-    weight = samples.weight(sample.count, batch.period)
-    if @root.total + weight > samples.max_micros { fail Rejection.too_much_time }
-    @root.add(stack, weight)
+    @profile.add(stack, sample.count, batch.period)
   }
 
-  @observed_ms += batch.window
+  @profile.observe(batch.window)
 }

@@ -18,7 +18,9 @@ fn State.visit_tables(edit self, edit visitor: Visitor) {
 
 pub fn new() -> SharedState<State> { shared_state.new(State {}, State.visit_tables) }
 
-pub fn State.release(self, name: Str) -> read Release { @releases.at(name) }
+pub fn State.release(self, name: Str) -> read Release {
+  @releases.get(name) else fail Rejection.no_release
+}
 
 // A release's first batch creates it.
 pub fn State.merge(edit self, batch: Batch, sender: SenderNames) {

@@ -6,6 +6,7 @@ import server/config
 import server/listener
 import ./names { SenderNames }
 import ./protocol { max_line_size }
+import ./queries
 import ./rejection { Rejection }
 import ./samples { Batch, Sample }
 import ./state { Shared }
@@ -36,6 +37,7 @@ pub fn handle_connection(edit connection: listener.Connection) {
 
 fn respond(edit connection: listener.Connection, edit sender: SenderNames) -> Text {
   match protocol.parse_request(connection.read_line(max_line_size)) {
+    :query(query) => shared_state.read(Shared, state => queries.run(state, query))
     :names(lines) => {
       for _ in 0..lines {
         sender.push(protocol.parse_name(connection.read_line(max_line_size)))
@@ -71,7 +73,7 @@ fn merge(batch: Batch, sender: SenderNames) -> Text {
   if not config.has_memory_for_growth() { fail Rejection.out_of_memory }
   shared_state.change(Shared, (state, _) => {
     state.merge(batch, sender)
-    merged = state.release(batch.release)
+    merged = state.release(batch.release).profile
     "OK {merged.root.total} {merged.observed_ms}\n"
   })
 }

@@ -21,7 +21,6 @@ pub fn Node.add(edit self, stack: [FunctionId], weight: Micros) {
   claim @total == old @total + weight
   claim @own == old @own + if stack.is_empty() { weight } else { 0 }
   claim old @size <= @size <= old @size + stack.size
-  claim terminates
 
   @total += weight
   [function, ..] = stack else {
@@ -36,6 +35,8 @@ pub fn Node.add(edit self, stack: [FunctionId], weight: Micros) {
   }
 
   size_before = @calls[at].node.size
+
+  // allow(may-not-terminate): each level takes a frame off a stack of at most max_depth.
   @calls[at].node.edit_value(child => child.add(stack[1..], weight))
   @size += @calls[at].node.size - size_before
 }

@@ -1,0 +1,82 @@
+// Where one release's processor time went.
+import ./rejection { Rejection }
+import ./samples { Count, FunctionId, Micros, Period, Window }
+import ./tree { Node }
+
+// `own` is the time in the function's own code, and `total` includes all that it calls.
+pub data Cost { own: Micros = 0, total: Micros = 0 }
+
+pub type Profile {
+  pub readonly root: Node = Node(),
+  pub readonly costs: List<Cost> = [],  // By function.
+  pub readonly observed_ms: Int = 0,    // The windows of all its batches, added up.
+}
+  // However a function recurses, it never costs more than the whole program.
+  claim every function: FunctionId {
+    cost_in(@costs, function).own <= cost_in(@costs, function).total <= @root.total
+  }
+
+pub fn Profile.new() -> Profile { Profile {} }
+
+pub fn Profile.cost(self, function: FunctionId) -> Cost { cost_in(@costs, function) }
+
+// Adds a stack that was seen `count` times, by a sender that takes a sample every `period`.
+pub fn Profile.add(edit self, stack: [FunctionId], count: Count, period: Period) {
+  require not stack.is_empty()
+
+  spec time = count * period
+  claim fails == (old @root.total + time > samples.max_micros)
+  claim if succeeds { @root.total == old @root.total + time }
+  claim @observed_ms == old @observed_ms
+
+  // **Recursion.** A sample counts once toward each function in it, however often that appears.
+  claim if succeeds {
+    every function: FunctionId {
+      @cost(function).total
+        == (old self).cost(function).total + if stack.has(function) { time } else { 0 }
+    }
+  }
+
+  claim if succeeds {
+    every function: FunctionId {
+      @cost(function).own
+        == (old self).cost(function).own + if stack.last() == function { time } else { 0 }
+    }
+  }
+
+  weight = samples.weight(count, period)
+  if @root.total + weight > samples.max_micros { fail Rejection.too_much_time }
+  @root.add(stack, weight)
+  charge(edit @costs, stack, weight)
+}
+
+fn charge(edit costs: List<Cost>, stack: [FunctionId], weight: Micros) {
+  require not stack.is_empty()
+  claim every f: FunctionId {
+    cost_in(costs, f).total == cost_in(old costs, f).total + if stack.has(f) { weight } else { 0 }
+  }
+
+  claim every f: FunctionId {
+    cost_in(costs, f).own == cost_in(old costs, f).own + if stack.last() == f { weight } else { 0 }
+  }
+
+  for depth, function in stack {
+    invariant every f: FunctionId {
+      cost_in(costs, f).total
+        == cost_in(old costs, f).total + if stack[..depth].has(f) { weight } else { 0 }
+    }
+
+    invariant every f: FunctionId { cost_in(costs, f).own == cost_in(old costs, f).own }
+
+    if stack[..depth].has(function) { continue }
+    costs.grow_to(Int(function) + 1, Cost {})
+    costs[function].total += weight
+  }
+
+  costs[stack[stack.size - 1]].own += weight
+}
+
+// A function that was never sampled costs nothing.
+fn cost_in(costs: [Cost], function: FunctionId) -> Cost { costs.get(function) else Cost {} }
+
+pub fn Profile.observe(edit self, window: Window) { @observed_ms += window }
