@@ -1,4 +1,4 @@
-// collector --listen HOST:PORT
+// collector --listen HOST:PORT [--max-nodes N]
 //
 // Merges sampled call stacks into a call tree for each release. README.md has the protocol.
 import cli
@@ -8,14 +8,17 @@ import server/listener
 import ./state { Shared }
 import ./talk
 
+type NodeLimit = Int where 2 <= it <= 500_000
+
 data Options is cli.Cli {
-  listen: net.Address,  // where senders and readers connect
+  listen: net.Address,             // where senders and readers connect
+  max_nodes: NodeLimit = 100_000,  // how large a release's tree may grow before it's pruned
 }
 
 // The exit code is 2 for a bad option, and 1 for any other failure.
 fn main() {
-  Options { listen: address } = cli.read<Options>("collector")
-  with Shared = state.new() {
+  Options { listen: address, max_nodes } = cli.read<Options>("collector")
+  with Shared = state.new(max_nodes) {
     has_listened = listener.serve(
       address.host,
       address.port,

@@ -3,8 +3,9 @@ import tasks
 import server/scenarios { checkpoint, close, send_sigterm, write_bytes }
 import ./rejection { Rejection }
 
+// The limit on nodes is small, so that a few stacks are enough to prune a tree.
 fn with_server(scenario: fn()) {
-  scenarios.run(main, settings: ["--listen", "127.0.0.1:8090"], scenario)
+  scenarios.run(main, settings: ["--listen", "127.0.0.1:8090", "--max-nodes", "8"], scenario)
 }
 
 // Sends text on the named connection, which stays open, and returns what arrives within a second.
@@ -129,6 +130,22 @@ test "the host that's sampled more often doesn't look more expensive" with scena
     _ = send("fast", "BATCH v1 1000 1000 1\n500 0\n")
     expect send("r", "TOP v1 own 9\n")
       == "OK 2 1100000 2000\n600000 600000 encode\n500000 500000 decode\n"
+  })
+}
+
+// ## Pruning
+
+test "a function that's called a little from many places is still hottest after pruning"
+    with scenarios {
+  with_server(() => {
+    name_functions("a", "main malloc a b c d")
+    expect send("r", "RELEASES\n") == "OK 0\n"
+    _ = send("a", "BATCH v2 1 10 4\n5 0\n2 0 2 1\n2 0 3 1\n2 0 4 1\nBATCH v1 1 20 0\n")
+    expect send("r", "RELEASES\n") == "OK 2\n0 20 0 v1\n11 10 7 v2\n"
+
+    _ = send("a", "BATCH v2 1 10 1\n2 0 5 1\n")
+    expect send("r", "RELEASES\n") == "OK 2\n0 20 0 v1\n13 20 1 v2\n"
+    expect send("r", "TOP v2 own 9\n") == "OK 2 13 20\n8 8 malloc\n5 13 main\n"
   })
 }
 

@@ -8,8 +8,10 @@ pub data Cost { own: Micros = 0, total: Micros = 0 }
 
 pub type Profile {
   pub readonly root: Node = Node(),
-  pub readonly costs: List<Cost> = [],  // By function.
-  pub readonly observed_ms: Int = 0,    // The windows of all its batches, added up.
+  // By function. These aren't worked out from the tree, since pruning would then hide a function
+  // that's called a little from many places, and would differ from one release to the next.
+  pub readonly costs: List<Cost> = [],
+  pub readonly observed_ms: Int = 0,  // The windows of all its batches, added up.
 }
   // However a function recurses, it never costs more than the whole program.
   claim every function: FunctionId {
@@ -80,3 +82,13 @@ fn charge(edit costs: List<Cost>, stack: [FunctionId], weight: Micros) {
 fn cost_in(costs: [Cost], function: FunctionId) -> Cost { costs.get(function) else Cost {} }
 
 pub fn Profile.observe(edit self, window: Window) { @observed_ms += window }
+
+// Prunes the tree if it has too many nodes. It goes down to half, so that this is seldom needed.
+pub fn Profile.prune(edit self, max_nodes: Size) {
+  // **Pruning.** It loses no time, and changes no function's cost.
+  claim @root.total == old @root.total and @costs == old @costs and @observed_ms == old @observed_ms
+  claim @root.size <= max_nodes
+  claim if old @root.size <= max_nodes { identical(self, old self) }
+
+  if @root.size > max_nodes { @root = @root.pruned(max_nodes / 2) }
+}

@@ -8,8 +8,18 @@ import ./state { State }
 
 pub fn run(state: State, query: Query) -> Text {
   match query {
+    :releases => releases(state)
     :top(name, measure, limit) => top(state.release(name), measure, limit)
   }
+}
+
+fn releases(state: State) -> Text {
+  rows = state.releases.keys().sorted().map(name => {
+    profile = state.releases.at(name).profile
+    Row { numbers: [profile.root.total, profile.observed_ms, profile.root.size], name }
+  })
+
+  listing(rows, [])
 }
 
 fn top(release: Release, measure: Measure, limit: Size) -> Text {

@@ -14,7 +14,7 @@ pub fn Release.new() -> Release { Release {} }
 pub fn Release.visit_tables(edit self, edit visitor: Visitor) { @names.visit_tables(edit visitor) }
 
 // If this fails, discard the release, since it may hold part of the batch.
-pub fn Release.merge(edit self, batch: Batch, sender: SenderNames) {
+pub fn Release.merge(edit self, batch: Batch, sender: SenderNames, max_nodes: Size) {
   var our_ids = Map<FunctionId, FunctionId>()  // By the sender's id, so a name is looked up once.
   for sample in batch.samples {
     stack =
@@ -23,4 +23,5 @@ pub fn Release.merge(edit self, batch: Batch, sender: SenderNames) {
   }
 
   @profile.observe(batch.window)
+  @profile.prune(max_nodes)
 }

@@ -10,13 +10,16 @@ const max_releases = 1_000
 
 pub shared port Shared = SharedState<State>
 
-pub type State { releases: Table<Text, Release> = Table() }
+pub type State { max_nodes: Size, pub readonly releases: Table<Text, Release> = Table() }
 
 fn State.visit_tables(edit self, edit visitor: Visitor) {
   @releases.visit_with_rows(edit visitor, Release.visit_tables)
 }
 
-pub fn new() -> SharedState<State> { shared_state.new(State {}, State.visit_tables) }
+// `max_nodes` limits each release's tree.
+pub fn new(max_nodes: Size) -> SharedState<State> {
+  shared_state.new(State { max_nodes }, State.visit_tables)
+}
 
 pub fn State.release(self, name: Str) -> read Release {
   @releases.get(name) else fail Rejection.no_release
@@ -28,5 +31,5 @@ pub fn State.merge(edit self, batch: Batch, sender: SenderNames) {
     fail Rejection.too_many_releases
   }
 
-  @releases.get_or_insert(batch.release, Release()).merge(batch, sender)
+  @releases.get_or_insert(batch.release, Release()).merge(batch, sender, @max_nodes)
 }

@@ -5,13 +5,14 @@ import ./samples { FunctionId, Micros }
 pub data Call { function: FunctionId, node: Frozen<Node> }
 
 pub type Node {
-  pub readonly own: Micros = 0,  // The time in stacks that end here.
+  pub readonly own: Micros = 0,     // The time in stacks that end here.
+  pub readonly folded: Micros = 0,  // The total of one child that stands for all the pruned ones.
   pub readonly total: Micros = 0,
   pub readonly size: Size = 0,          // How many nodes are below this one.
   pub readonly calls: List<Call> = [],  // Sorted by function, for binary search.
 }
   // **Totals.** A node's total is its own weight plus its children's.
-  claim @total == @own + @calls.sum(call => call.node.total)
+  claim @total == @own + @folded + @calls.sum(call => call.node.total)
   claim @size == @calls.sum(call => 1 + call.node.size)
 
 pub fn Node.new() -> Node { Node {} }
@@ -39,4 +40,88 @@ pub fn Node.add(edit self, stack: [FunctionId], weight: Micros) {
   // allow(may-not-terminate): each level takes a frame off a stack of at most max_depth.
   @calls[at].node.edit_value(child => child.add(stack[1..], weight))
   @size += @calls[at].node.size - size_before
+}
+
+// ## Pruning
+
+// Heavier nodes rank higher, and then shallower ones. So a node always outranks its children, and a
+// long chain of calls with the same total is shortened, and not lost as a whole.
+type Rank = (Int, Int)
+
+fn rank(node: Node, depth: Int) -> Rank { (node.total, -depth) }
+
+// Returns the tree with at most `limit` of its highest-ranking nodes. Nodes that tie are kept or
+// folded together, so the result doesn't depend on how the functions happen to be numbered.
+pub fn Node.pruned(self, limit: Size) -> Node {
+  claim result.total == @total and result.own == @own
+  claim result.size <= limit
+
+  if @size <= limit { return self }
+  var ranks = List<Rank>()
+  @list_ranks(0, edit ranks)
+  ranks.sort()
+  cutoff = ranks[ranks.size - limit - 1]
+  proof few_outrank(ranks, ranks.size - limit - 1)
+  @above(cutoff, 0)
+}
+
+// Adds the rank of every node below this one, whose children are at `depth`.
+fn Node.list_ranks(self, depth: Int, edit ranks: List<Rank>) {
+  claim every cutoff: Rank {
+    ranks.count(it => it > cutoff)
+      == (old ranks).count(it => it > cutoff) + count_above(@calls, cutoff, depth)
+  }
+
+  for at, call in @calls {
+    invariant every cutoff: Rank {
+      ranks.count(it => it > cutoff)
+        == (old ranks).count(it => it > cutoff) + count_above(@calls[..at], cutoff, depth)
+    }
+
+    ranks.push(rank(call.node.value, depth))
+    call.node.list_ranks(depth + 1, edit ranks)
+  }
+}
+
+// Returns the tree with every branch that doesn't outrank `cutoff` folded into its parent's
+// `folded`.
+fn Node.above(self, cutoff: Rank, depth: Int) -> Node {
+  claim result.total == @total and result.own == @own
+  claim result.size <= count_above(@calls, cutoff, depth)
+
+  var calls = List<Call>(), folded = @folded, size = 0
+  for at, call in @calls {
+    invariant folded + calls.sum(kept => kept.node.total)
+      == @folded + @calls[..at].sum(done => done.node.total)
+    invariant size == calls.sum(kept => 1 + kept.node.size)
+    invariant size <= count_above(@calls[..at], cutoff, depth)
+
+    if rank(call.node.value, depth) > cutoff {
+      child = call.node.above(cutoff, depth + 1)
+      size += 1 + child.size
+      calls.push(Call { function: call.function, node: Frozen.of(child) })
+    } else {
+      folded += call.node.total
+    }
+  }
+
+  Node { own: @own, folded, total: @total, size, calls }
+}
+
+// How many nodes in these branches outrank `cutoff`.
+spec fn count_above(calls: [Call], cutoff: Rank, depth: Int) -> Int {
+  claim result >= 0
+
+  calls.sum(
+    call => Int((call.node.total, -depth) > cutoff)
+      + count_above(call.node.calls, cutoff, depth + 1)
+  )
+}
+
+proof fn few_outrank(ranks: [Rank], at: Int) {
+  require ranks.is_sorted(), 0 <= at < ranks.size
+  claim ranks.count(it => it > ranks[at]) < ranks.size - at
+
+  count_join(ranks[..at + 1], ranks[at + 1..], it => it > ranks[at])
+  count_range(ranks[..at + 1], it => it > ranks[at])
 }

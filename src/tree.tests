@@ -10,14 +10,16 @@ fn tree_of(stacks: Stacks) -> Node {
   root
 }
 
-// Writes each child as function=total, followed by its own children in parentheses.
+// Writes each child as function=total, followed by its own children in parentheses. The folded
+// child is written as *.
 fn Node.outline(self) -> Text {
-  @calls
-    .map(call => {
-      below = call.node.outline()
-      "{call.function}={call.node.total}" + if below.is_empty() { "" } else { "({below})" }
-    })
-    .join(" ")
+  var children = @calls.map(call => {
+    below = call.node.outline()
+    "{call.function}={call.node.total}" + if below.is_empty() { "" } else { "({below})" }
+  })
+
+  if @folded > 0 { children.push("*={@folded}") }
+  children.join(" ")
 }
 
 // The path of every node below this one, with that node's own weight and total.
@@ -53,4 +55,31 @@ test "a copy of a tree isn't changed by later stacks" {
   before = copy root
   root.add([0, 1, 2], 1)
   expect before.outline() == "0=1(1=1)" and root.outline() == "0=2(1=2(2=1))"
+}
+
+// ## Pruning
+
+test "tiny siblings are folded into one child, and a later stack can grow there again" {
+  var root = tree_of([([0, 0], 50), ([0, 1, 1], 2), ([0, 2], 3), ([1], 1)]).pruned(2)
+  expect root.outline() == "0=55(0=50 *=5) *=1"
+  root.add([0, 2], 4)
+  expect root.outline() == "0=59(0=50 2=4 *=5) *=1"
+  expect root.pruned(2).outline() == "0=59(0=50 *=9) *=1"
+}
+
+test "a long chain is shortened, and siblings that tie are folded together" {
+  expect tree_of([([0, 1, 2, 0, 1], 7)]).pruned(2).outline() == "0=7(1=7(*=7))"
+  expect tree_of([([0], 7), ([1], 7), ([2], 7)]).pruned(2).outline() == "*=21"
+}
+
+test "a node is kept, unchanged, if it and its equals and betters all fit" (stacks: Stacks) {
+  limit = each(0, 1, 3, 8)
+  root = tree_of(stacks)
+  nodes = root.paths()
+  expected = nodes.filter(((path, _, total)) => {
+    nodes.count(other => other.2 > total or (other.2 == total and other.0.size <= path.size))
+      <= limit
+  })
+
+  expect root.pruned(limit).paths() == expected
 }
