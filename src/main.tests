@@ -44,6 +44,7 @@ test "a request that can't be read ends the connection, and counts for nothing" 
     cases: List<(Text, Rejection)> = [
       ("HELLO\n", :bad_request),
       ("NAMES 1\n\n", :bad_name),
+      ("NAMES 1\n<folded>\n", :bad_name),
       ("NAMES 1\nred\u{1b}[31m\n", :bad_name),
       ("NAMES 1\n{"f".repeat(4097)}\n", :bad_name),
       ("BATCH v1 10 10 1\n1 0 1\n", :bad_id),
@@ -146,6 +147,19 @@ test "a function that's called a little from many places is still hottest after 
     _ = send("a", "BATCH v2 1 10 1\n2 0 5 1\n")
     expect send("r", "RELEASES\n") == "OK 2\n0 20 0 v1\n13 20 1 v2\n"
     expect send("r", "TOP v2 own 9\n") == "OK 2 13 20\n8 8 malloc\n5 13 main\n"
+  })
+}
+
+// ## Trees
+
+test "a tree is shown heaviest first, and what doesn't fit is shown folded" with scenarios {
+  with_server(() => {
+    name_functions("a", "main parse print read")
+    _ = send("a", "BATCH v1 1 10 4\n1 0\n2 0 1\n3 0 1 3\n9 0 2\n")
+    whole = "OK 4 15 10\n0 1 15 main\n1 9 9 print\n1 2 5 parse\n2 3 3 read\n"
+    expect send("r", "TREE v1 9\n") == whole
+    expect send("r", "TREE v1 2\n") == "OK 3 15 10\n0 1 15 main\n1 9 9 print\n1 5 5 <folded>\n"
+    expect send("r", "TREE v1 9\n") == whole
   })
 }
 

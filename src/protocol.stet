@@ -10,7 +10,10 @@ type RowLimit = Int where 1 <= it <= 1_000
 
 pub type Measure = own | total
 
-pub type Query = releases | top(release: ReleaseName, measure: Measure, limit: RowLimit)
+pub type Query =
+  | releases
+  | top(release: ReleaseName, measure: Measure, limit: RowLimit)
+  | tree(release: ReleaseName, limit: RowLimit)
 
 // The first line of a request. `lines` says how many more belong to it.
 pub type Request =
@@ -31,6 +34,7 @@ pub fn parse_request(line: [u8]) -> Request {
     ["RELEASES"] => :query(:releases)
     ["TOP", release, measure, limit] =>
       :query(:top(parse_release(release), parse_measure(measure), parse_row_limit(limit)))
+    ["TREE", release, limit] => :query(:tree(parse_release(release), parse_row_limit(limit)))
     else => fail Rejection.bad_request
   }
 }

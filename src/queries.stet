@@ -1,15 +1,18 @@
 // The commands that only read. Each returns its whole reply.
+import ./names { ReleaseNames }
 import ./profile { Cost }
 import ./protocol { Measure, Query }
 import ./ranking { Ranking, Row }
 import ./release { Release }
 import ./samples { Micros }
 import ./state { State }
+import ./tree { Node }
 
 pub fn run(state: State, query: Query) -> Text {
   match query {
     :releases => releases(state)
     :top(name, measure, limit) => top(state.release(name), measure, limit)
+    :tree(name, limit) => outline(state.release(name), limit)
   }
 }
 
@@ -30,6 +33,26 @@ fn top(release: Release, measure: Measure, limit: Size) -> Text {
   }
 
   listing(ranking.finish(), [profile.root.total, profile.observed_ms])
+}
+
+// Shows the heaviest nodes. The rest are folded for this reply, so that its rows still add up.
+fn outline(release: Release, limit: Size) -> Text {
+  profile = release.profile
+  var rows = List<Row>()
+  list_children(profile.root.pruned(limit), 0, release.names, edit rows)
+  listing(rows, [profile.root.total, profile.observed_ms])
+}
+
+fn list_children(parent: Node, depth: Int, functions: ReleaseNames, edit rows: List<Row>) {
+  for call in parent.calls.sorted_by(call => (-call.node.total, functions.name(call.function))) {
+    child = call.node.value
+    rows.push(Row { numbers: [depth, child.own, child.total], name: functions.name(call.function) })
+    list_children(child, depth + 1, functions, edit rows)
+  }
+
+  if parent.folded > 0 {
+    rows.push(Row { numbers: [depth, parent.folded, parent.folded], name: names.folded })
+  }
 }
 
 fn measured(cost: Cost, measure: Measure) -> Micros {

@@ -7,7 +7,7 @@ pub table Rejection  | ends_connection: Bool | message: Str {
   bad_number         | true                  | "a number is malformed or out of range"
   bad_measure        | true                  | "a measure is own or total"
   bad_release        | true                  | "a release is 1 to 128 visible ASCII characters"
-  bad_name           | true                  | "a function's name is 1 to 4096 bytes of printable UTF-8"
+  bad_name           | true                  | "a name is 1 to 4096 bytes of printable UTF-8, and not reserved"
   bad_id             | true                  | "this connection hasn't named that function"
   bad_stack          | true                  | "a stack has 1 to 1024 functions"
   too_large          | true                  | "the request is too large"
