@@ -44,6 +44,7 @@ test "a request that can't be read ends the connection, and counts for nothing" 
     cases: List<(Text, Rejection)> = [
       ("HELLO\n", :bad_request),
       ("NAMES 1\n\n", :bad_name),
+      ("NAMES 1\n<root>\n", :bad_name),
       ("NAMES 1\n<folded>\n", :bad_name),
       ("NAMES 1\nred\u{1b}[31m\n", :bad_name),
       ("NAMES 1\n{"f".repeat(4097)}\n", :bad_name),
@@ -160,6 +161,27 @@ test "a tree is shown heaviest first, and what doesn't fit is shown folded" with
     expect send("r", "TREE v1 9\n") == whole
     expect send("r", "TREE v1 2\n") == "OK 3 15 10\n0 1 15 main\n1 9 9 print\n1 5 5 <folded>\n"
     expect send("r", "TREE v1 9\n") == whole
+  })
+}
+
+// ## Callers
+
+test "a function's time is split among its callers, and a recursion counts once" with scenarios {
+  with_server(() => {
+    _ = send("a", "NAMES 3\nmain\nparse\noperator  new(int)\n")
+    _ = send("a", "BATCH v1 1 10 4\n1 2\n2 0 2\n3 0 1 2\n4 0 1 2 1 2\n")
+    expect send("r", "CALLERS v1 9 operator  new(int)\n") == "OK 3 10\n7 parse\n2 main\n1 <root>\n"
+    expect send("r", "CALLERS v1 9 parse\n") == "OK 1 7\n7 main\n"
+    expect send("r", "CALLERS v1 1 operator  new(int)\n") == "OK 1 10\n7 parse\n"
+    expect send("r", "CALLERS v1 9 print\n") == Rejection.no_function.reply()
+  })
+}
+
+test "time whose caller was pruned is reported as folded" with scenarios {
+  with_server(() => {
+    name_functions("a", "main malloc a b c d")
+    _ = send("a", "BATCH v1 1 10 4\n50 0 2 1\n2 0 3 1\n2 0 4 1\n2 0 5 1\n")
+    expect send("r", "CALLERS v1 9 malloc\n") == "OK 2 56\n50 a\n6 <folded>\n"
   })
 }
 

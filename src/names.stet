@@ -7,14 +7,18 @@ import ./samples { FunctionId }
 const max_names = 200_000
 const max_name_bytes = 64 << 20
 
-// Reports use this for the time in branches that were pruned.
-pub const folded = "<folded>"
+// Reports use these in place of a function, so no function can have them.
+pub const folded = "<folded>"  // Branches that were pruned.
+pub const root = "<root>"      // The caller of a stack's outermost function.
 
 pub type FunctionName = Text where is_function_name(it)
 
 // Names end up on readers' terminals, so they can't hold control characters.
 fn is_function_name(text: Str) -> Bool {
-  1 <= text.size <= 4_096 and text != folded and not text.chars.any(c => c.is_unsafe_to_print())
+  1 <= text.size <= 4_096
+    and text != folded
+    and text != root
+    and not text.chars.any(c => c.is_unsafe_to_print())
 }
 
 fn has_room(count: Size, bytes: Size, name: Str) -> Bool {

@@ -1,7 +1,7 @@
 // Where one release's processor time went.
 import ./rejection { Rejection }
 import ./samples { Count, FunctionId, Micros, Period, Window }
-import ./tree { Node }
+import ./tree { Node, TimeByCaller }
 
 // `own` is the time in the function's own code, and `total` includes all that it calls.
 pub data Cost { own: Micros = 0, total: Micros = 0 }
@@ -16,6 +16,10 @@ pub type Profile {
   // However a function recurses, it never costs more than the whole program.
   claim every function: FunctionId {
     cost_in(@costs, function).own <= cost_in(@costs, function).total <= @root.total
+  }
+  // The tree never shows more of a function's time than there was.
+  claim every function: FunctionId {
+    tree.time_in(@root.calls, function) <= cost_in(@costs, function).total
   }
 
 pub fn Profile.new() -> Profile { Profile {} }
@@ -91,4 +95,16 @@ pub fn Profile.prune(edit self, max_nodes: Size) {
   claim if old @root.size <= max_nodes { identical(self, old self) }
 
   if @root.size > max_nodes { @root = @root.pruned(max_nodes / 2) }
+}
+
+// `folded` is the function's time in branches that were pruned, whose callers are no longer known.
+pub data Callers { known: TimeByCaller, folded: Int }
+
+pub fn Profile.callers(self, function: FunctionId) -> Callers {
+  claim result.folded >= 0
+  claim result.known.values().sum() + result.folded == @cost(function).total
+
+  var known = TimeByCaller()
+  @root.add_callers(function, none, edit known)
+  Callers { folded: @cost(function).total - known.values().sum(), known }
 }

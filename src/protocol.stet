@@ -14,6 +14,7 @@ pub type Query =
   | releases
   | top(release: ReleaseName, measure: Measure, limit: RowLimit)
   | tree(release: ReleaseName, limit: RowLimit)
+  | callers(release: ReleaseName, limit: RowLimit, function: FunctionName)
 
 // The first line of a request. `lines` says how many more belong to it.
 pub type Request =
@@ -23,7 +24,8 @@ pub type Request =
 
 pub fn parse_request(line: [u8]) -> Request {
   text = line.utf8() else fail Rejection.bad_request
-  match text.split(' ').list()[..] {
+  words = text.split(' ').list()
+  match words[..] {
     ["NAMES", lines] => :names(parse_line_count(lines))
     ["BATCH", release, period, window, lines] => :batch(
       parse_release(release),
@@ -35,6 +37,10 @@ pub fn parse_request(line: [u8]) -> Request {
     ["TOP", release, measure, limit] =>
       :query(:top(parse_release(release), parse_measure(measure), parse_row_limit(limit)))
     ["TREE", release, limit] => :query(:tree(parse_release(release), parse_row_limit(limit)))
+    ["CALLERS", release, limit, _, ..] => {
+      function = parse_name(words[3..].join(" "))  // A name may have spaces.
+      :query(:callers(parse_release(release), parse_row_limit(limit), function))
+    }
     else => fail Rejection.bad_request
   }
 }

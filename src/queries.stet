@@ -3,6 +3,7 @@ import ./names { ReleaseNames }
 import ./profile { Cost }
 import ./protocol { Measure, Query }
 import ./ranking { Ranking, Row }
+import ./rejection { Rejection }
 import ./release { Release }
 import ./samples { Micros }
 import ./state { State }
@@ -13,6 +14,7 @@ pub fn run(state: State, query: Query) -> Text {
     :releases => releases(state)
     :top(name, measure, limit) => top(state.release(name), measure, limit)
     :tree(name, limit) => outline(state.release(name), limit)
+    :callers(name, limit, function) => callers(state.release(name), function, limit)
   }
 }
 
@@ -47,12 +49,30 @@ fn list_children(parent: Node, depth: Int, functions: ReleaseNames, edit rows: L
   for call in parent.calls.sorted_by(call => (-call.node.total, functions.name(call.function))) {
     child = call.node.value
     rows.push(Row { numbers: [depth, child.own, child.total], name: functions.name(call.function) })
+
+    // allow(may-not-terminate): a tree is no deeper than its deepest stack.
     list_children(child, depth + 1, functions, edit rows)
   }
 
   if parent.folded > 0 {
     rows.push(Row { numbers: [depth, parent.folded, parent.folded], name: names.folded })
   }
+}
+
+fn callers(release: Release, name: Str, limit: Size) -> Text {
+  function = release.names.id(name) else fail Rejection.no_function
+  found = release.profile.callers(function)
+  var ranking = Ranking(limit)
+  for caller, time in found.known {
+    ranking.offer(
+      time,
+      [time],
+      if caller is some(id) { release.names.name(id) } else { names.root },
+    )
+  }
+
+  ranking.offer(found.folded, [found.folded], names.folded)
+  listing(ranking.finish(), [release.profile.cost(function).total])
 }
 
 fn measured(cost: Cost, measure: Measure) -> Micros {

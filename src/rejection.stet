@@ -13,6 +13,7 @@ pub table Rejection  | ends_connection: Bool | message: Str {
   too_large          | true                  | "the request is too large"
   too_many_names     | true                  | "this connection's table of names is full"
   no_release         | false                 | "there is no such release"
+  no_function        | false                 | "that function is in none of the release's samples"
   too_many_functions | false                 | "the release has no room for another function"
   too_many_releases  | false                 | "there is no room for another release"
   too_much_time      | false                 | "the release can't count any more time"

@@ -21,6 +21,10 @@ pub fn Node.add(edit self, stack: [FunctionId], weight: Micros) {
   require @total + weight <= samples.max_micros
   claim @total == old @total + weight
   claim @own == old @own + if stack.is_empty() { weight } else { 0 }
+  claim every f: FunctionId {
+    time_in(@calls, f) == time_in(old @calls, f) + if stack.has(f) { weight } else { 0 }
+  }
+
   claim old @size <= @size <= old @size + stack.size
 
   @total += weight
@@ -42,6 +46,38 @@ pub fn Node.add(edit self, stack: [FunctionId], weight: Micros) {
   @size += @calls[at].node.size - size_before
 }
 
+// ## Callers
+
+// Time by the function that made a call, or by none if the call began its stack.
+pub type TimeByCaller = Map<FunctionId?, Int>
+
+// The time that these branches show for a function, counting each sample once.
+pub spec fn time_in(calls: [Call], function: FunctionId) -> Int {
+  claim result >= 0
+
+  calls.sum(call => if call.function == function {
+    call.node.total
+  } else {
+    time_in(call.node.calls, function)
+  })
+}
+
+// Adds the time that `function` takes below this node, which belongs to `caller`. The search stops
+// at the outermost call on each path, so that a recursion counts once.
+pub fn Node.add_callers(self, function: FunctionId, caller: FunctionId?, edit times: TimeByCaller) {
+  claim times.values().sum() == (old times).values().sum() + time_in(@calls, function)
+
+  for at, call in @calls {
+    invariant times.values().sum() == (old times).values().sum() + time_in(@calls[..at], function)
+
+    if call.function == function {
+      times.get_or_insert(caller, 0) += call.node.total
+    } else {
+      call.node.add_callers(function, call.function, edit times)
+    }
+  }
+}
+
 // ## Pruning
 
 // Heavier nodes rank higher, and then shallower ones. So a node always outranks its children, and a
@@ -55,6 +91,7 @@ fn rank(node: Node, depth: Int) -> Rank { (node.total, -depth) }
 pub fn Node.pruned(self, limit: Size) -> Node {
   claim result.total == @total and result.own == @own
   claim result.size <= limit
+  claim every f: FunctionId { time_in(result.calls, f) <= time_in(@calls, f) }
 
   if @size <= limit { return self }
   var ranks = List<Rank>()
@@ -88,6 +125,7 @@ fn Node.list_ranks(self, depth: Int, edit ranks: List<Rank>) {
 fn Node.above(self, cutoff: Rank, depth: Int) -> Node {
   claim result.total == @total and result.own == @own
   claim result.size <= count_above(@calls, cutoff, depth)
+  claim every f: FunctionId { time_in(result.calls, f) <= time_in(@calls, f) }
 
   var calls = List<Call>(), folded = @folded, size = 0
   for at, call in @calls {
@@ -95,6 +133,7 @@ fn Node.above(self, cutoff: Rank, depth: Int) -> Node {
       == @folded + @calls[..at].sum(done => done.node.total)
     invariant size == calls.sum(kept => 1 + kept.node.size)
     invariant size <= count_above(@calls[..at], cutoff, depth)
+    invariant every f: FunctionId { time_in(calls, f) <= time_in(@calls[..at], f) }
 
     if rank(call.node.value, depth) > cutoff {
       child = call.node.above(cutoff, depth + 1)
