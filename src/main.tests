@@ -185,6 +185,60 @@ test "time whose caller was pruned is reported as folded" with scenarios {
   })
 }
 
+// ## Comparing releases
+
+test "a comparison lists what grew per second observed, including what's new" with scenarios {
+  with_server(() => {
+    name_functions("a", "main parse print gone")
+    name_functions("b", "added print parse main")
+    _ = send("a", "BATCH v1 1000 1000 3\n100 0 1\n50 0 2\n10 0 3\n")
+    _ = send("b", "BATCH v2 1000 4000 3\n1000 3 2\n160 3 1\n20 3 0\n")
+    expect send("r", "DIFF v1 v2 own 9\n")
+      == "OK 2 160000 295000\n150000 100000 250000 parse\n5000 0 5000 added\n"
+    expect send("r", "DIFF v1 v2 total 2\n")
+      == "OK 2 160000 295000\n150000 100000 250000 parse\n135000 160000 295000 main\n"
+    expect send("r", "DIFF v2 v1 own 9\n")
+      == "OK 2 295000 160000\n10000 0 10000 gone\n10000 40000 50000 print\n"
+    expect send("r", "DIFF v1 v3 own 9\nDIFF v3 v1 own 9\n")
+      == Rejection.no_release.reply().repeat(2)
+  })
+}
+
+test "more hosts, more time and a faster rate aren't growth, and idle time counts" with scenarios {
+  with_server(() => {
+    for host in ["a", "b", "c"] {
+      name_functions(host, "main")
+      _ = send(host, "BATCH v2 1000 7000 1\n700 0\n".repeat(2))
+    }
+
+    _ = send("a", "BATCH v1 10000 1000 1\n10 0\n")
+    expect send("r", "DIFF v1 v2 own 9\n") == "OK 0 100000 100000\n"
+    _ = send("a", "BATCH v1 10000 1000 0\n")
+    expect send("r", "DIFF v1 v2 own 9\n") == "OK 1 50000 100000\n50000 50000 100000 main\n"
+  })
+}
+
+test "a reader never sees part of a batch" with scenarios {
+  with_server(() => {
+    batch = "BATCH v2 10 1000 2\n1 0\n2 0\n"
+    for host in ["a", "b"] { name_functions(host, "main") }
+    _ = send("a", "BATCH v1 10 1000 1\n3 0\n{batch}")
+    (_, _, seen) = simulate(
+      only: [],
+      () => tasks.all(
+        () => {
+          _ = send("a", batch[..batch.size - 4])
+          send("a", batch[batch.size - 4..])
+        },
+        () => send("b", batch),
+        () => List.filled_by(3, _ => send("r", "DIFF v1 v2 own 9\n")),
+      ),
+    )
+    expect seen.all(reply => reply == "OK 0 30 30\n")
+    expect send("r", "TOP v2 own 9\n") == "OK 1 90 3000\n90 90 main\n"
+  })
+}
+
 // ## Stopping
 
 test "a shutdown doesn't wait for an idle sender" with scenarios {

@@ -15,6 +15,7 @@ pub type Query =
   | top(release: ReleaseName, measure: Measure, limit: RowLimit)
   | tree(release: ReleaseName, limit: RowLimit)
   | callers(release: ReleaseName, limit: RowLimit, function: FunctionName)
+  | diff(before: ReleaseName, after: ReleaseName, measure: Measure, limit: RowLimit)
 
 // The first line of a request. `lines` says how many more belong to it.
 pub type Request =
@@ -41,6 +42,14 @@ pub fn parse_request(line: [u8]) -> Request {
       function = parse_name(words[3..].join(" "))  // A name may have spaces.
       :query(:callers(parse_release(release), parse_row_limit(limit), function))
     }
+    ["DIFF", before, after, measure, limit] => :query(
+      :diff(
+        parse_release(before),
+        parse_release(after),
+        parse_measure(measure),
+        parse_row_limit(limit),
+      )
+    )
     else => fail Rejection.bad_request
   }
 }

@@ -1,4 +1,5 @@
 // The commands that only read. Each returns its whole reply.
+import ./growth { Usage }
 import ./names { ReleaseNames }
 import ./profile { Cost }
 import ./protocol { Measure, Query }
@@ -15,6 +16,8 @@ pub fn run(state: State, query: Query) -> Text {
     :top(name, measure, limit) => top(state.release(name), measure, limit)
     :tree(name, limit) => outline(state.release(name), limit)
     :callers(name, limit, function) => callers(state.release(name), function, limit)
+    :diff(before, after, measure, limit) =>
+      diff(state.release(before), state.release(after), measure, limit)
   }
 }
 
@@ -75,6 +78,27 @@ fn callers(release: Release, name: Str, limit: Size) -> Text {
   listing(ranking.finish(), [release.profile.cost(function).total])
 }
 
+// Only a function that's in the later release can have grown. The two are matched by name.
+fn diff(before: Release, after: Release, measure: Measure, limit: Size) -> Text {
+  var ranking = Ranking(limit)
+  for id, cost in after.profile.costs {
+    name = after.names.name(u32(id))
+    earlier = usage(before, measured(before.cost_of(name), measure))
+    later = usage(after, measured(cost, measure))
+    increase = growth.between(earlier, later)
+    ranking.offer(increase, [increase, earlier.rate(), later.rate()], name)
+  }
+
+  listing(ranking.finish(), [overall_rate(before), overall_rate(after)])
+}
+
+// Every release has been observed, since its first batch had a window.
+fn usage(release: Release, cpu: Micros) -> Usage {
+  Usage { cpu, observed_ms: release.profile.observed_ms }
+}
+
+fn overall_rate(release: Release) -> i128 { usage(release, release.profile.root.total).rate() }
+
 fn measured(cost: Cost, measure: Measure) -> Micros {
   match measure {
     :own => cost.own
@@ -83,7 +107,7 @@ fn measured(cost: Cost, measure: Measure) -> Micros {
 }
 
 // The first line says how many rows follow. A name comes last in its row, since it may have spaces.
-fn listing(rows: [Row], summary: [Int]) -> Text {
+fn listing(rows: [Row], summary: [i128]) -> Text {
   var reply = "OK {rows.size}"
   for number in summary { reply.add(" {number}") }
   reply.add("\n")

@@ -1,7 +1,7 @@
 // All that's known about one release.
 import shared_state { Visitor }
 import ./names { ReleaseNames, SenderNames }
-import ./profile { Profile }
+import ./profile { Cost, Profile }
 import ./samples { Batch, FunctionId }
 
 pub type Release {
@@ -12,6 +12,11 @@ pub type Release {
 pub fn Release.new() -> Release { Release {} }
 
 pub fn Release.visit_tables(edit self, edit visitor: Visitor) { @names.visit_tables(edit visitor) }
+
+// A function that was never sampled costs nothing.
+pub fn Release.cost_of(self, name: Str) -> Cost {
+  if @names.id(name) is some(id) { @profile.cost(id) } else { Cost {} }
+}
 
 // If this fails, discard the release, since it may hold part of the batch.
 pub fn Release.merge(edit self, batch: Batch, sender: SenderNames, max_nodes: Size) {
