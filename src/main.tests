@@ -239,6 +239,28 @@ test "a reader never sees part of a batch" with scenarios {
   })
 }
 
+// ## Dropping releases
+
+test "a dropped release starts again from nothing, and its senders carry on" with scenarios {
+  with_server(() => {
+    name_functions("a", "main parse")
+    _ = send("a", "BATCH v1 1 10 1\n5 0 1\nBATCH v2 1 10 1\n7 0\n")
+    expect send("r", "DROP v1\nDROP v1\n") == "OK\n" + Rejection.no_release.reply()
+    expect send("r", "RELEASES\n") == "OK 1\n7 10 1 v2\n"
+    expect send("a", "BATCH v1 1 20 1\n3 1\n") == "OK 3 20\n"
+    expect send("r", "TOP v1 total 9\n") == "OK 1 3 20\n3 3 parse\n"
+  })
+}
+
+test "a full server refuses only new releases, until one is dropped" with scenarios {
+  with_server(() => {
+    batches = List.filled_by(1_000, i => "BATCH v{i} 1 1 0\n").join("")
+    expect send("a", batches) == "OK 0 1\n".repeat(1_000)
+    expect send("a", "BATCH new 1 1 0\n") == Rejection.too_many_releases.reply()
+    expect send("a", "BATCH v7 1 1 0\nDROP v0\nBATCH new 1 1 0\n") == "OK 0 2\nOK\nOK 0 1\n"
+  })
+}
+
 // ## Stopping
 
 test "a shutdown doesn't wait for an idle sender" with scenarios {

@@ -21,6 +21,7 @@ pub type Query =
 pub type Request =
   | names(lines: LineCount)
   | batch(release: ReleaseName, period: Period, window: Window, lines: LineCount)
+  | drop(release: ReleaseName)
   | query(Query)
 
 pub fn parse_request(line: [u8]) -> Request {
@@ -34,6 +35,7 @@ pub fn parse_request(line: [u8]) -> Request {
       Window.of(parse_number(window)) else fail Rejection.bad_number,
       parse_line_count(lines),
     )
+    ["DROP", release] => :drop(parse_release(release))
     ["RELEASES"] => :query(:releases)
     ["TOP", release, measure, limit] =>
       :query(:top(parse_release(release), parse_measure(measure), parse_row_limit(limit)))

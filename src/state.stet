@@ -33,3 +33,8 @@ pub fn State.merge(edit self, batch: Batch, sender: SenderNames) {
 
   @releases.get_or_insert(batch.release, Release()).merge(batch, sender, @max_nodes)
 }
+
+pub fn State.drop_release(edit self, name: Str) {
+  if not @releases.has(name) { fail Rejection.no_release }
+  @releases.remove(name)
+}

@@ -38,6 +38,10 @@ pub fn handle_connection(edit connection: listener.Connection) {
 fn respond(edit connection: listener.Connection, edit sender: SenderNames) -> Text {
   match protocol.parse_request(connection.read_line(max_line_size)) {
     :query(query) => shared_state.read(Shared, state => queries.run(state, query))
+    :drop(release) => {
+      shared_state.change(Shared, (state, _) => state.drop_release(release))
+      "OK\n"
+    }
     :names(lines) => {
       for _ in 0..lines {
         sender.push(protocol.parse_name(connection.read_line(max_line_size)))
