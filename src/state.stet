@@ -12,13 +12,15 @@ pub shared port Shared = SharedState<State>
 
 pub type State { max_nodes: Size, pub readonly releases: Table<Text, Release> = Table() }
 
+// `max_nodes` limits each release's tree.
+pub fn State.new(max_nodes: Size) -> State { State { max_nodes } }
+
 fn State.visit_tables(edit self, edit visitor: Visitor) {
   @releases.visit_with_rows(edit visitor, Release.visit_tables)
 }
 
-// `max_nodes` limits each release's tree.
 pub fn new(max_nodes: Size) -> SharedState<State> {
-  shared_state.new(State { max_nodes }, State.visit_tables)
+  shared_state.new(State(max_nodes), State.visit_tables)
 }
 
 pub fn State.release(self, name: Str) -> read Release {

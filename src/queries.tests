@@ -1,0 +1,144 @@
+// Compares the replies with a plain model, which keeps every sample and shares no code with them.
+import ./names { SenderNames }
+import ./samples { Batch, ReleaseName, Sample }
+
+// With so few functions, generated stacks often share a path or recurse.
+type Function = main | parse | print | read
+type Few = Int where 1 <= it <= 9
+data Seen { count: Few, outer: List<Function>, innermost: Function }
+data Sent { numbering: u8, period: Few, window: Few, seen: List<Seen> }
+
+type Batches = List<Sent> where not it.is_empty()  // A release exists once it has a batch.
+
+fn Seen.stack(self) -> List<Function> { @outer + [@innermost] }
+
+// Sends each batch with a table of its own, in which every function has two ids.
+fn send(edit collected: State, release: ReleaseName, batches: [Sent]) {
+  for sent in batches {
+    var sender = SenderNames()
+    for id in 0..8 { sender.push(Function.all[(id + sent.numbering) % 4].name) }
+    numbered = sent.seen.map(seen => {
+      var stack = List<u32>()
+      for depth, function in seen.stack() {
+        stack.push(u32((Int(function) - sent.numbering).floor_mod(4) + depth % 2 * 4))
+      }
+
+      Sample { count: seen.count, stack }
+    })
+
+    collected.merge(
+      Batch { release, period: sent.period, window: sent.window, samples: numbered },
+      sender,
+    )
+  }
+}
+
+fn ask(collected: State, line: Str) -> List<Text> {
+  :query(query) = protocol.parse_request(line) else panic("not a query")
+  run(collected, query).lines().map(row => "{row}")
+}
+
+// ## The model
+
+fn time_where(batches: [Sent], matches: fn([Function]) -> Bool) -> Int {
+  batches.sum(sent => sent.seen.sum(seen => if matches(seen.stack()) {
+    seen.count * sent.period
+  } else {
+    0
+  }))
+}
+
+fn time_of(batches: [Sent], function: Function, measure: Str) -> Int {
+  time_where(batches, stack => if measure == "own" {
+    stack.last() == function
+  } else {
+    stack.has(function)
+  })
+}
+
+fn observed(batches: [Sent]) -> Int { batches.sum(sent => sent.window) }
+
+fn per_second(batches: [Sent], time: Int) -> Int { time * 1_000 / observed(batches) }
+
+// Each row is a score, a name and the numbers to show.
+fn report(summary: Str, rows: [(Int, Str, Text)]) -> List<Text> {
+  shown = rows.filter(row => row.0 > 0).sorted_by(row => (-row.0, row.1))
+  ["OK {shown.size} {summary}"] + shown.map(row => "{row.2} {row.1}")
+}
+
+// ## The comparisons
+
+test "TOP matches the model, however much is pruned" (batches: Batches) {
+  var collected = State(each(2, 10, 100_000))
+  send(edit collected, "v1", batches)
+  measure = each("own", "total")
+  rows = Function.all.map(f => {
+    (
+      time_of(batches, f, measure),
+      f.name,
+      "{time_of(batches, f, "own")} {time_of(batches, f, "total")}",
+    )
+  })
+
+  expect ask(collected, "TOP v1 {measure} 9")
+    == report("{time_where(batches, _ => true)} {observed(batches)}", rows)
+}
+
+test "DIFF matches the model, however much is pruned" (before: Batches, after: Batches) {
+  var collected = State(each(2, 100_000))
+  send(edit collected, "v1", before)
+  send(edit collected, "v2", after)
+  measure = each("own", "total")
+  rows = Function.all.map(f => {
+    was = per_second(before, time_of(before, f, measure))
+    now = per_second(after, time_of(after, f, measure))
+    (now - was, f.name, "{now - was} {was} {now}")
+  })
+
+  all_before = per_second(before, time_where(before, _ => true))
+  all_after = per_second(after, time_where(after, _ => true))
+  expect ask(collected, "DIFF v1 v2 {measure} 9") == report("{all_before} {all_after}", rows)
+}
+
+fn outermost_caller(stack: [Function], function: Function) -> Str? {
+  at = try stack.find(function)
+  if at == 0 { "<root>" } else { stack[at - 1].name }
+}
+
+test "CALLERS matches the model, and pruning only moves time to <folded>" (batches: Batches) {
+  var whole = State(100_000), pruned = State(10)
+  send(edit whole, "v1", batches)
+  send(edit pruned, "v1", batches)
+  function = batches[0].seen.first()?.innermost else return
+  total = time_of(batches, function, "total")
+  rows = ["<root>", "main", "parse", "print", "read"].map(caller => {
+    time = time_where(batches, stack => outermost_caller(stack, function) == caller)
+    (time, caller, "{time}")
+  })
+
+  expect ask(whole, "CALLERS v1 9 {function.name}") == report("{total}", rows)
+
+  var shown = 0
+  for line in ask(pruned, "CALLERS v1 9 {function.name}")[1..] {
+    (number, caller) = line.cut(' ')
+    time = number.to_int() else panic("not a number")
+    expect caller == "<folded>" or rows.any(row => row.1 == caller and time <= row.0)
+    shown += time
+  }
+
+  expect shown == total
+}
+
+test "each row of a TREE is its own time plus the rows just below it" (batches: Batches) {
+  var collected = State(each(6, 100_000))
+  send(edit collected, "v1", batches)
+  lines = ask(collected, "TREE v1 {each(3, 1_000)}")
+  rows = lines[1..].map(line => line.split(' ').filter_map(word => word.to_int()))
+  expect rows.sum(row => if row[0] == 0 { row[2] } else { 0 }) == time_where(batches, _ => true)
+  for at, row in rows {
+    [depth, own, total] = row else panic("not three numbers")
+    later = rows[at + 1..]
+    below = later[..later.find_where(next => next[0] <= depth) else later.size]
+    expect total == own + below.sum(next => if next[0] == depth + 1 { next[2] } else { 0 })
+  }
+}
