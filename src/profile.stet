@@ -1,6 +1,6 @@
 // Where one release's processor time went.
 import ./rejection { Rejection }
-import ./samples { Count, FunctionId, Micros, Period, Window }
+import ./samples { FunctionId, Micros, Period, Sample, Window, time_ending_in, time_of, time_with }
 import ./tree { Node, TimeByCaller }
 
 // `own` is the time in the function's own code, and `total` includes all that it calls.
@@ -26,34 +26,48 @@ pub fn Profile.new() -> Profile { Profile {} }
 
 pub fn Profile.cost(self, function: FunctionId) -> Cost { cost_in(@costs, function) }
 
-// Adds a stack that was seen `count` times, by a sender that takes a sample every `period`.
-pub fn Profile.add(edit self, stack: [FunctionId], count: Count, period: Period) {
-  require not stack.is_empty()
-
-  spec time = count * period
-  claim fails == (old @root.total + time > samples.max_micros)
-  claim if succeeds { @root.total == old @root.total + time }
-  claim @observed_ms == old @observed_ms
+// Adds what a sender saw during `window`, by taking a sample every `period`.
+pub fn Profile.add(edit self, take batch: List<Sample>, period: Period, window: Window) {
+  claim fails == (old @root.total + time_of(batch, period) > samples.max_micros)
+  claim if succeeds { @root.total == old @root.total + time_of(batch, period) }
+  claim if succeeds { @observed_ms == old @observed_ms + window }
 
   // **Recursion.** A sample counts once toward each function in it, however often that appears.
   claim if succeeds {
-    every function: FunctionId {
-      @cost(function).total
-        == (old self).cost(function).total + if stack.has(function) { time } else { 0 }
+    every f: FunctionId {
+      @cost(f).total == (old self).cost(f).total + time_with(batch, period, f, 0)
     }
   }
 
   claim if succeeds {
-    every function: FunctionId {
-      @cost(function).own
-        == (old self).cost(function).own + if stack.last() == function { time } else { 0 }
+    every f: FunctionId {
+      @cost(f).own == (old self).cost(f).own + time_ending_in(batch, period, f)
     }
   }
 
-  weight = samples.weight(count, period)
-  if @root.total + weight > samples.max_micros { fail Rejection.too_much_time }
-  @root.add(stack, weight)
-  charge(edit @costs, stack, weight)
+  time = batch.sum(sample => i128(samples.weight(sample.count, period)))
+  if time > samples.max_micros - @root.total { fail Rejection.too_much_time }
+  proof samples.times_are_nested(batch, period)
+  charge_batch(edit @costs, batch, period)
+  @root = @root.merged(batch, period)
+  @observed_ms += window
+}
+
+fn charge_batch(edit costs: List<Cost>, batch: [Sample], period: Period) {
+  claim every f: FunctionId {
+    cost_in(costs, f).total == cost_in(old costs, f).total + time_with(batch, period, f, 0)
+      and cost_in(costs, f).own == cost_in(old costs, f).own + time_ending_in(batch, period, f)
+  }
+
+  for at, sample in batch {
+    invariant every f: FunctionId {
+      cost_in(costs, f).total == cost_in(old costs, f).total + time_with(batch[..at], period, f, 0)
+        and cost_in(costs, f).own
+          == cost_in(old costs, f).own + time_ending_in(batch[..at], period, f)
+    }
+
+    charge(edit costs, sample.stack, samples.weight(sample.count, period))
+  }
 }
 
 fn charge(edit costs: List<Cost>, stack: [FunctionId], weight: Micros) {
@@ -84,8 +98,6 @@ fn charge(edit costs: List<Cost>, stack: [FunctionId], weight: Micros) {
 
 // A function that was never sampled costs nothing.
 fn cost_in(costs: [Cost], function: FunctionId) -> Cost { costs.get(function) else Cost {} }
-
-pub fn Profile.observe(edit self, window: Window) { @observed_ms += window }
 
 // Prunes the tree if it has too many nodes. It goes down to half, so that this is seldom needed.
 pub fn Profile.prune(edit self, max_nodes: Size) {

@@ -2,7 +2,7 @@
 import shared_state { Visitor }
 import ./names { ReleaseNames, SenderNames }
 import ./profile { Cost, Profile }
-import ./samples { Batch, FunctionId }
+import ./samples { Batch, FunctionId, Sample }
 
 pub type Release {
   pub readonly names: ReleaseNames = ReleaseNames(),
@@ -21,12 +21,13 @@ pub fn Release.cost_of(self, name: Str) -> Cost {
 // If this fails, discard the release, since it may hold part of the batch.
 pub fn Release.merge(edit self, batch: Batch, sender: SenderNames, max_nodes: Size) {
   var our_ids = Map<FunctionId, FunctionId>()  // By the sender's id, so a name is looked up once.
-  for sample in batch.samples {
-    stack =
-      sample.stack.map(id => our_ids.get_or_insert_by(id, () => @names.intern(sender.names[id])))
-    @profile.add(stack, sample.count, batch.period)
-  }
+  renumbered = batch.samples.map(sample => Sample {
+    count: sample.count,
+    stack: sample.stack.map(
+      id => our_ids.get_or_insert_by(id, () => @names.intern(sender.names[id]))
+    ),
+  })
 
-  @profile.observe(batch.window)
+  @profile.add(renumbered, batch.period, batch.window)
   @profile.prune(max_nodes)
 }

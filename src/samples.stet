@@ -31,3 +31,31 @@ pub proof fn rate_is_ignored(slow: Period, fast: Period, few: Count, many: Count
 
   claim weight(many, fast) == weight(few, slow)
 }
+
+pub spec fn time_of(batch: [Sample], period: Period) -> Int {
+  batch.sum(sample => sample.count * period)
+}
+
+// The time in the samples that have `function` anywhere from `depth` on.
+pub spec fn time_with(batch: [Sample], period: Period, function: FunctionId, depth: Int) -> Int {
+  batch.sum(sample => if has_from(sample.stack, function, depth) {
+    sample.count * period
+  } else {
+    0
+  })
+}
+
+pub spec fn has_from(stack: [FunctionId], function: FunctionId, depth: Int) -> Bool {
+  0 <= depth < stack.size and stack[depth..].has(function)
+}
+
+// The time in the samples whose innermost function is `function`.
+pub spec fn time_ending_in(batch: [Sample], period: Period, function: FunctionId) -> Int {
+  batch.sum(sample => if sample.stack.last() == function { sample.count * period } else { 0 })
+}
+
+pub proof fn times_are_nested(batch: [Sample], period: Period) {
+  claim every f: FunctionId {
+    time_ending_in(batch, period, f) <= time_with(batch, period, f, 0) <= time_of(batch, period)
+  }
+}

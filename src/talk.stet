@@ -17,7 +17,8 @@ pub const options: listener.Options = listener.Options {
   idle_timeout: 15m,  // A sender is silent between its batches.
   request_read_timeout: 60s,
   shutdown_timeout: 4s,
-  limits: tasks.Limits { cpu: :per_slice(10s), memory: 256 << 20 },
+  // This fits a full table of names, and a batch that brings them all into a new release.
+  limits: tasks.Limits { cpu: :per_slice(10s), memory: 512 << 20 },
   files_per_connection: 0,
   memory_per_connection: 1 << 20,  // A typical sender's table of names.
 }

@@ -1,5 +1,5 @@
 // A weighted call tree. Each node stands for one path of calls, and the root for the empty path.
-import ./samples { FunctionId, Micros }
+import ./samples { FunctionId, Micros, Period, Sample, time_of, time_with }
 
 // Nodes are Frozen so that the draft of a change copies only the paths that it touches.
 pub data Call { function: FunctionId, node: Frozen<Node> }
@@ -9,7 +9,7 @@ pub type Node {
   pub readonly folded: Micros = 0,  // The total of one child that stands for all the pruned ones.
   pub readonly total: Micros = 0,
   pub readonly size: Size = 0,          // How many nodes are below this one.
-  pub readonly calls: List<Call> = [],  // Sorted by function, for binary search.
+  pub readonly calls: List<Call> = [],  // Sorted by function, for merging.
 }
   // **Totals.** A node's total is its own weight plus its children's.
   claim @total == @own + @folded + @calls.sum(call => call.node.total)
@@ -17,33 +17,89 @@ pub type Node {
 
 pub fn Node.new() -> Node { Node {} }
 
-pub fn Node.add(edit self, stack: [FunctionId], weight: Micros) {
-  require @total + weight <= samples.max_micros
-  claim @total == old @total + weight
-  claim @own == old @own + if stack.is_empty() { weight } else { 0 }
+// ## Merging
+
+// Returns the tree with a batch's samples merged into it.
+pub fn Node.merged(self, take batch: List<Sample>, period: Period) -> Node {
+  claim result.total == @total + time_of(batch, period)
   claim every f: FunctionId {
-    time_in(@calls, f) == time_in(old @calls, f) + if stack.has(f) { weight } else { 0 }
+    time_in(result.calls, f) == time_in(@calls, f) + time_with(batch, period, f, 0)
   }
 
-  claim old @size <= @size <= old @size + stack.size
+  batch.sort_by(sample => sample.stack[..])
+  @merged_sorted(batch, period, 0)
+}
 
-  @total += weight
-  [function, ..] = stack else {
-    @own += weight
-    return
+// The stacks are sorted, and their first `depth` functions lead to this node. Each node is rebuilt
+// once for the whole batch. To edit it once for each stack would copy its children every time.
+fn Node.merged_sorted(self, batch: [Sample], period: Period, depth: Size) -> Node {
+  claim result.total == @total + time_of(batch, period)
+  claim every f: FunctionId {
+    time_in(result.calls, f) == time_in(@calls, f) + time_with(batch, period, f, depth)
   }
 
-  at = @calls.partition_point(call => call.function < function)
-  if @calls.get(at)?.function != function {
-    @calls.insert(at, Call { function, node: Frozen.of(Node()) })
-    @size += 1
+  var own = @own, calls = List<Call>(), next_call = 0, start = 0
+  while start < batch.size {
+    invariant 0 <= start <= batch.size and 0 <= next_call <= @calls.size
+    invariant own + calls.sum(call => call.node.total)
+      == @own + @calls[..next_call].sum(call => call.node.total) + time_of(batch[..start], period)
+    invariant every f: FunctionId {
+      time_in(calls, f)
+        == time_in(@calls[..next_call], f) + time_with(batch[..start], period, f, depth)
+    }
+
+    function = batch[start].stack.get(depth) else {
+      own += samples.weight(batch[start].count, period)
+      start += 1
+      continue
+    }
+
+    while next_call < @calls.size and @calls[next_call].function < function {
+      invariant 0 <= next_call <= @calls.size
+      invariant own + calls.sum(call => call.node.total)
+        == @own + @calls[..next_call].sum(call => call.node.total) + time_of(batch[..start], period)
+      invariant every f: FunctionId {
+        time_in(calls, f)
+          == time_in(@calls[..next_call], f) + time_with(batch[..start], period, f, depth)
+      }
+
+      calls.push(@calls[next_call])
+      next_call += 1
+    }
+
+    is_known = next_call < @calls.size and @calls[next_call].function == function
+    before = if is_known { @calls[next_call].node } else { Frozen.of(Node()) }
+    if is_known { next_call += 1 }
+    end = end_of_run(batch, start, depth)
+
+    // allow(may-not-terminate): it goes no deeper than the longest stack.
+    child = before.merged_sorted(batch[start..end], period, depth + 1)
+    proof run_adds_up(batch, period, start, end, function, depth)
+    calls.push(Call { function, node: Frozen.of(child) })
+    start = end
   }
 
-  size_before = @calls[at].node.size
+  calls.extend(@calls[next_call..])
+  node_of(own, @folded, calls)
+}
 
-  // allow(may-not-terminate): each level takes a frame off a stack of at most max_depth.
-  @calls[at].node.edit_value(child => child.add(stack[1..], weight))
-  @size += @calls[at].node.size - size_before
+// Finds the first stack after `start` that has something else at `depth`.
+fn end_of_run(batch: [Sample], start: Size, depth: Size) -> Size {
+  require start < batch.size
+  claim start < result <= batch.size
+  claim every i in start..result { batch[i].stack.get(depth) == batch[start].stack.get(depth) }
+
+  var end = start + 1
+  while end < batch.size and batch[end].stack.get(depth) == batch[start].stack.get(depth) {
+    end += 1
+  }
+
+  end
+}
+
+fn node_of(own: Micros, folded: Micros, take calls: List<Call>) -> Node {
+  total = own + folded + calls.sum(call => call.node.total)
+  Node { own, folded, total, size: calls.sum(call => 1 + call.node.size), calls }
 }
 
 // ## Callers
@@ -127,24 +183,22 @@ fn Node.above(self, cutoff: Rank, depth: Int) -> Node {
   claim result.size <= count_above(@calls, cutoff, depth)
   claim every f: FunctionId { time_in(result.calls, f) <= time_in(@calls, f) }
 
-  var calls = List<Call>(), folded = @folded, size = 0
+  var calls = List<Call>(), folded = @folded
   for at, call in @calls {
     invariant folded + calls.sum(kept => kept.node.total)
       == @folded + @calls[..at].sum(done => done.node.total)
-    invariant size == calls.sum(kept => 1 + kept.node.size)
-    invariant size <= count_above(@calls[..at], cutoff, depth)
+    invariant calls.sum(kept => 1 + kept.node.size) <= count_above(@calls[..at], cutoff, depth)
     invariant every f: FunctionId { time_in(calls, f) <= time_in(@calls[..at], f) }
 
     if rank(call.node.value, depth) > cutoff {
       child = call.node.above(cutoff, depth + 1)
-      size += 1 + child.size
       calls.push(Call { function: call.function, node: Frozen.of(child) })
     } else {
       folded += call.node.total
     }
   }
 
-  Node { own: @own, folded, total: @total, size, calls }
+  node_of(@own, folded, calls)
 }
 
 // How many nodes in these branches outrank `cutoff`.
@@ -163,4 +217,38 @@ proof fn few_outrank(ranks: [Rank], at: Int) {
 
   count_join(ranks[..at + 1], ranks[at + 1..], it => it > ranks[at])
   count_range(ranks[..at + 1], it => it > ranks[at])
+}
+
+// How a run of stacks that all have `function` at `depth` adds to the time of those before it.
+proof fn run_adds_up(
+  batch: [Sample],
+  period: Period,
+  start: Int,
+  end: Int,
+  function: FunctionId,
+  depth: Size,
+) {
+  require 0 <= start <= end <= batch.size
+  require every i in start..end { batch[i].stack.get(depth) == function }
+
+  spec run = batch[start..end]
+  claim time_of(batch[..end], period) == time_of(batch[..start], period) + time_of(run, period)
+  claim every f: FunctionId {
+    time_with(batch[..end], period, f, depth)
+      == time_with(batch[..start], period, f, depth)
+        + if f == function { time_of(run, period) } else { time_with(run, period, f, depth + 1) }
+  }
+
+  prove batch[..end] == batch[..start] + run
+  prove every f: FunctionId {
+    every sample in run {
+      samples.has_from(sample.stack, f, depth)
+        == (f == function or samples.has_from(sample.stack, f, depth + 1))
+    }
+  }
+
+  prove time_with(run, period, function, depth) == time_of(run, period)
+  prove every f: FunctionId {
+    f == function or time_with(run, period, f, depth) == time_with(run, period, f, depth + 1)
+  }
 }

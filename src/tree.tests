@@ -1,12 +1,16 @@
 // With so few functions, generated stacks often share a path or recurse.
 type FewFunctions = u32 where it < 3
-type Stacks = List<(List<FewFunctions>, u8)>
+type Stacks = List<(List<FewFunctions>, samples.Count)>
 
 fn ids(stack: [FewFunctions]) -> List<FunctionId> { stack.map(function => u32(function)) }
 
+fn Node.add(edit self, stacks: Stacks) {
+  self = @merged(stacks.map(((stack, count)) => Sample { count, stack: ids(stack) }), 1)
+}
+
 fn tree_of(stacks: Stacks) -> Node {
   var root = Node()
-  for (stack, weight) in stacks { root.add(ids(stack), weight) }
+  root.add(stacks)
   root
 }
 
@@ -48,12 +52,17 @@ test "each path has one node, which weighs what its stacks do" (stacks: Stacks) 
 
   expected = total.map((path, weight) => (copy path, own.get(path) else 0, weight))
   expect tree_of(stacks).paths() == expected.sorted()
+
+  // It makes no difference how the stacks are split into batches.
+  var root = Node()
+  for batch in stacks.chunks(each(1, 3)) { root.add(copy batch) }
+  expect root.paths() == expected.sorted()
 }
 
 test "a copy of a tree isn't changed by later stacks" {
   var root = tree_of([([0, 1], 1)])
   before = copy root
-  root.add([0, 1, 2], 1)
+  root.add([([0, 1, 2], 1)])
   expect before.outline() == "0=1(1=1)" and root.outline() == "0=2(1=2(2=1))"
 }
 
@@ -62,7 +71,7 @@ test "a copy of a tree isn't changed by later stacks" {
 test "tiny siblings are folded into one child, and a later stack can grow there again" {
   var root = tree_of([([0, 0], 50), ([0, 1, 1], 2), ([0, 2], 3), ([1], 1)]).pruned(2)
   expect root.outline() == "0=55(0=50 *=5) *=1"
-  root.add([0, 2], 4)
+  root.add([([0, 2], 4)])
   expect root.outline() == "0=59(0=50 2=4 *=5) *=1"
   expect root.pruned(2).outline() == "0=59(0=50 *=9) *=1"
 }

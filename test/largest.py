@@ -1,0 +1,99 @@
+#!/usr/bin/env python3
+# Runs the built server with the largest requests that it allows, and then with many senders.
+import os
+import random
+import socket
+import subprocess
+from concurrent.futures import ThreadPoolExecutor
+
+PORT = int(os.environ["PORT"])
+NAMES = [f"{i:x>335}" for i in range(200_000)]  # Both the most names, and nearly the most bytes.
+rng = random.Random(1)
+
+
+class Client:
+    def __init__(self):
+        self.socket = socket.create_connection(("127.0.0.1", PORT), timeout=60)
+        self.replies = self.socket.makefile("r")
+
+    def send(self, *lines):
+        self.socket.sendall("".join(line + "\n" for line in lines).encode())
+        return self.replies.readline().split()
+
+    def batch(self, release, stacks, period=10):
+        lines = ["1 " + " ".join(map(str, stack)) for stack in stacks]
+        return self.send(f"BATCH {release} {period} 1000 {len(lines)}", *lines)
+
+    def rows(self, query):
+        reply = self.send(query)
+        assert reply[0] == "OK", reply
+        return [self.replies.readline().split() for _ in range(int(reply[1]))]
+
+
+def largest_requests():
+    client = Client()
+    assert client.send("NAMES 100000", *NAMES[:100_000]) == ["OK", "100000"]
+    assert client.send("NAMES 100000", *NAMES[100_000:]) == ["OK", "200000"]
+
+    # One function with very many callees once took quadratic time, and the request was killed.
+    batches = [
+        [(0, i) for i in range(100_000)],
+        [(0, i) for i in reversed(range(100_000, 200_000))],
+        [rng.sample(range(200_000), 1024) for _ in range(976)],
+        [rng.sample(range(200_000), 10) for _ in range(100_000)],
+    ]
+    cpu = 0
+    for sent, stacks in enumerate(batches, 1):
+        cpu += 10 * len(stacks)
+        assert client.batch("v1", stacks) == ["OK", str(cpu), str(1000 * sent)]
+        assert int(client.rows("RELEASES")[0][2]) <= 100_000
+
+    every_name = [range(i, i + 10) for i in range(0, 200_000, 10)] * 5
+    assert client.batch("v2", every_name) == ["OK", "1000000", "1000"]
+
+    hottest = 10 * sum(0 in stack for stacks in batches for stack in stacks)
+    top = client.rows("TOP v1 total 1000")
+    assert len(top) == 1000 and top[0][1:] == [str(hottest), NAMES[0]]
+    assert sum(int(row[0]) for row in client.rows(f"CALLERS v1 1000 {NAMES[0]}")) == hottest
+    assert sum(int(row[1]) for row in client.rows("TREE v1 1000")) == cpu
+    assert len(client.rows("DIFF v1 v2 total 1000")) == 1000
+
+    assert client.batch("deep", [[0] * 1024]) == ["OK", "10", "1000"]
+    assert client.rows("TOP deep total 9") == [["10", "10", NAMES[0]]]
+    assert client.rows("TREE deep 1000")[-1] == ["1000", "10", "10", "<folded>"]
+
+    # A release that knows all the names it can refuses another, and counts none of that batch.
+    other = Client()
+    assert other.send("NAMES 2", NAMES[0], "new") == ["OK", "2"]
+    assert other.batch("v2", [[0], [1]])[:2] == ["ERR", "too_many_functions"]
+    assert other.batch("v2", [[0]]) == ["OK", "1000010", "2000"]
+    assert other.batch("v2", [[0] * 1000] * 1000 + [[0]])[:2] == ["ERR", "too_large"]
+
+    for release in ["v1", "v2", "deep"]:
+        assert client.send(f"DROP {release}") == ["OK"]
+
+
+def sender(period):
+    client = Client()
+    assert client.send("NAMES 2", "main", "work") == ["OK", "2"]
+    for _ in range(20):
+        assert client.batch("fleet", [[0, 1]] * (1000 // period), period)[0] == "OK"
+
+
+def many_senders():
+    with ThreadPoolExecutor(100) as pool:
+        list(pool.map(sender, [10, 50, 200, 1000] * 25))
+
+    assert Client().rows("RELEASES") == [["2000000", "2000000", "2", "fleet"]]
+
+
+command = [os.environ["PROGRAM"], "--listen", f"127.0.0.1:{PORT}"]
+with subprocess.Popen(command, stdout=subprocess.PIPE) as server:
+    try:
+        assert server.stdout.readline().startswith(b"listening on")
+        largest_requests()
+        many_senders()
+    finally:
+        server.terminate()
+
+assert server.returncode == 0
