@@ -47,7 +47,6 @@ pub fn Profile.add(edit self, take batch: List<Sample>, period: Period, window: 
 
   time = batch.sum(sample => i128(samples.weight(sample.count, period)))
   if time > samples.max_micros - @root.total { fail Rejection.too_much_time }
-  proof samples.times_are_nested(batch, period)
   charge_batch(edit @costs, batch, period)
   @root = @root.merged(batch, period)
   @observed_ms += window
@@ -59,13 +58,7 @@ fn charge_batch(edit costs: List<Cost>, batch: [Sample], period: Period) {
       and cost_in(costs, f).own == cost_in(old costs, f).own + time_ending_in(batch, period, f)
   }
 
-  for at, sample in batch {
-    invariant every f: FunctionId {
-      cost_in(costs, f).total == cost_in(old costs, f).total + time_with(batch[..at], period, f, 0)
-        and cost_in(costs, f).own
-          == cost_in(old costs, f).own + time_ending_in(batch[..at], period, f)
-    }
-
+  for sample in batch {
     charge(edit costs, sample.stack, samples.weight(sample.count, period))
   }
 }
@@ -81,11 +74,6 @@ fn charge(edit costs: List<Cost>, stack: [FunctionId], weight: Micros) {
   }
 
   for depth, function in stack {
-    invariant every f: FunctionId {
-      cost_in(costs, f).total
-        == cost_in(old costs, f).total + if stack[..depth].has(f) { weight } else { 0 }
-    }
-
     invariant every f: FunctionId { cost_in(costs, f).own == cost_in(old costs, f).own }
 
     if stack[..depth].has(function) { continue }

@@ -53,9 +53,3 @@ pub spec fn has_from(stack: [FunctionId], function: FunctionId, depth: Int) -> B
 pub spec fn time_ending_in(batch: [Sample], period: Period, function: FunctionId) -> Int {
   batch.sum(sample => if sample.stack.last() == function { sample.count * period } else { 0 })
 }
-
-pub proof fn times_are_nested(batch: [Sample], period: Period) {
-  claim every f: FunctionId {
-    time_ending_in(batch, period, f) <= time_with(batch, period, f, 0) <= time_of(batch, period)
-  }
-}

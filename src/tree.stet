@@ -40,7 +40,6 @@ fn Node.merged_sorted(self, batch: [Sample], period: Period, depth: Size) -> Nod
 
   var own = @own, calls = List<Call>(), next_call = 0, start = 0
   while start < batch.size {
-    invariant 0 <= start <= batch.size and 0 <= next_call <= @calls.size
     invariant own + calls.sum(call => call.node.total)
       == @own + @calls[..next_call].sum(call => call.node.total) + time_of(batch[..start], period)
     invariant every f: FunctionId {
@@ -55,7 +54,6 @@ fn Node.merged_sorted(self, batch: [Sample], period: Period, depth: Size) -> Nod
     }
 
     while next_call < @calls.size and @calls[next_call].function < function {
-      invariant 0 <= next_call <= @calls.size
       invariant own + calls.sum(call => call.node.total)
         == @own + @calls[..next_call].sum(call => call.node.total) + time_of(batch[..start], period)
       invariant every f: FunctionId {
@@ -215,7 +213,6 @@ proof fn few_outrank(ranks: [Rank], at: Int) {
   require ranks.is_sorted(), 0 <= at < ranks.size
   claim ranks.count(it => it > ranks[at]) < ranks.size - at
 
-  count_join(ranks[..at + 1], ranks[at + 1..], it => it > ranks[at])
   count_range(ranks[..at + 1], it => it > ranks[at])
 }
 
@@ -239,16 +236,10 @@ proof fn run_adds_up(
         + if f == function { time_of(run, period) } else { time_with(run, period, f, depth + 1) }
   }
 
-  prove batch[..end] == batch[..start] + run
   prove every f: FunctionId {
     every sample in run {
       samples.has_from(sample.stack, f, depth)
         == (f == function or samples.has_from(sample.stack, f, depth + 1))
     }
-  }
-
-  prove time_with(run, period, function, depth) == time_of(run, period)
-  prove every f: FunctionId {
-    f == function or time_with(run, period, f, depth) == time_with(run, period, f, depth + 1)
   }
 }
