@@ -12,3 +12,17 @@
 4. Watching a release for longer doesn't make its code look more expensive.
 5. Pruning loses no time, and never makes a function look cheaper or dearer.
 6. A batch counts in full or not at all, whatever other senders are doing.
+
+## Other rules
+- Functions with the same name are the same function, even if one sender gives them two numbers.
+- CALLERS gives a recursive function's time to the caller of its outermost call, so a function is never listed as its own caller.
+- A tree that's over `--max-nodes` after a batch is pruned to at most half that. The heaviest nodes stay, and among equals the shallowest. Nodes that still tie are folded together.
+- Folded time is never unfolded. If a pruned branch is sampled again, its new node holds only the new time.
+- TREE's `limit` counts functions' nodes, and not `<folded>` rows. What it leaves out is shown as folded, in that reply only.
+- Rows that tie are in order of name, as are releases. TOP leaves out a function whose measure is 0.
+- DIFF rounds each rate down, and then subtracts. A function that a release never sampled costs 0 there.
+- A function can't be named `<folded>` or `<root>`, or have control characters in its name.
+- A batch that's sent twice counts twice, both its samples and its window. So does one whose reply was lost and that's sent again.
+- A release stays until it's dropped. If it's then sent another batch, it starts from nothing.
+- When memory is short, batches are refused, but reports and DROP still work.
+- A connection is closed after 15 minutes of silence, or if one request takes over a minute to arrive. Its table of names goes with it.
