@@ -12,6 +12,7 @@ pub table Rejection  | ends_connection: Bool | message: Str {
   bad_stack          | true                  | "a stack has 1 to 1024 functions"
   too_large          | true                  | "the request is too large"
   too_many_names     | true                  | "this connection's table of names is full"
+  busy               | true                  | "the server has no room for this connection"
   no_release         | false                 | "there is no such release"
   no_function        | false                 | "that function is in none of the release's samples"
   too_many_functions | false                 | "the release has no room for another function"

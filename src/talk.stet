@@ -86,7 +86,7 @@ fn merge(batch: Batch, sender: SenderNames) -> Text {
 // The listener calls this whenever a connection ends, unless handle_connection returned normally.
 pub fn send_goodbye(socket: net.Conn, reason: listener.EndReason) {
   match reason {
-    :full => _ = Net.write(socket, "ERR busy the server has no room for this connection\n")
+    :full => _ = Net.write(socket, Rejection.busy.reply())
     :too_long => _ = Net.write(socket, Rejection.too_large.reply())
     :draining | :idle | :stopped(_) | :closed | :aborted => {}
   }
