@@ -61,9 +61,61 @@ fn observed(batches: [Sent]) -> Int { batches.sum(sent => sent.window) }
 fn per_second(batches: [Sent], time: Int) -> Int { time * 1_000 / observed(batches) }
 
 // Each row is a score, a name and the numbers to show.
-fn report(summary: Str, rows: [(Int, Str, Text)]) -> List<Text> {
-  shown = rows.filter(row => row.0 > 0).sorted_by(row => (-row.0, row.1))
+fn report(summary: Str, rows: [(Int, Str, Text)], limit: Size) -> List<Text> {
+  ranked = rows.filter(row => row.0 > 0).sorted_by(row => (-row.0, row.1))
+  shown = ranked.first_items(limit)
   ["OK {shown.size} {summary}"] + shown.map(row => "{row.2} {row.1}")
+}
+
+// The model's tree is a flat list, with one of these for each node.
+data Branch { path: List<Function>, own: Int, total: Int }
+
+// Keeps each node that fits in `limit` along with its equals and betters.
+fn heaviest(branches: [Branch], limit: Size) -> List<Branch> {
+  branches.filter(branch => {
+    rivals = branches.count(
+      other => other.total > branch.total
+        or (other.total == branch.total and other.path.size <= branch.path.size)
+    )
+    rivals <= limit
+  })
+}
+
+fn branches_of(batches: [Sent], max_nodes: Size) -> List<Branch> {
+  var branches = List<Branch>()
+  for sent in batches {
+    for seen in sent.seen {
+      stack = seen.stack()
+      for depth in 1..=stack.size {
+        at = branches.find_where(branch => branch.path == stack[..depth]) else branches.size
+        if at == branches.size {
+          branches.push(Branch { path: stack[..depth], own: 0, total: 0 })
+        }
+
+        branches[at].total += seen.count * sent.period
+        if depth == stack.size { branches[at].own += seen.count * sent.period }
+      }
+    }
+
+    if branches.size > max_nodes { branches = heaviest(branches, max_nodes / 2) }
+  }
+
+  branches
+}
+
+// The rows below `parent`. Whatever of its time they don't account for is folded.
+fn rows_below(branches: [Branch], parent: Branch) -> List<Text> {
+  depth = parent.path.size
+  children = branches.filter(it => it.path.size == depth + 1 and it.path[..depth] == parent.path)
+  var rows = List<Text>()
+  for child in children.sorted_by(it => (-it.total, it.path[depth].name)) {
+    rows.push("{depth} {child.own} {child.total} {child.path[depth].name}")
+    rows.append(rows_below(branches, child))
+  }
+
+  folded = parent.total - parent.own - children.sum(child => child.total)
+  if folded != 0 { rows.push("{depth} {folded} {folded} <folded>") }
+  rows
 }
 
 // ## The comparisons
@@ -80,8 +132,10 @@ test "TOP matches the model, however much is pruned" (batches: Batches) {
     )
   })
 
-  expect ask(collected, "TOP v1 {measure} 9")
-    == report("{time_where(batches, _ => true)} {observed(batches)}", rows)
+  for limit in [1, 2, 3, 9] {
+    expect ask(collected, "TOP v1 {measure} {limit}")
+      == report("{time_where(batches, _ => true)} {observed(batches)}", rows, limit)
+  }
 }
 
 test "DIFF matches the model, however much is pruned" (before: Batches, after: Batches) {
@@ -97,7 +151,10 @@ test "DIFF matches the model, however much is pruned" (before: Batches, after: B
 
   all_before = per_second(before, time_where(before, _ => true))
   all_after = per_second(after, time_where(after, _ => true))
-  expect ask(collected, "DIFF v1 v2 {measure} 9") == report("{all_before} {all_after}", rows)
+  for limit in [1, 2, 3, 9] {
+    expect ask(collected, "DIFF v1 v2 {measure} {limit}")
+      == report("{all_before} {all_after}", rows, limit)
+  }
 }
 
 fn outermost_caller(stack: [Function], function: Function) -> Str? {
@@ -116,7 +173,7 @@ test "CALLERS matches the model, and pruning only moves time to <folded>" (batch
     (time, caller, "{time}")
   })
 
-  expect ask(whole, "CALLERS v1 9 {function.name}") == report("{total}", rows)
+  expect ask(whole, "CALLERS v1 9 {function.name}") == report("{total}", rows, 9)
 
   var shown = 0
   for line in ask(pruned, "CALLERS v1 9 {function.name}")[1..] {
@@ -127,6 +184,46 @@ test "CALLERS matches the model, and pruning only moves time to <folded>" (batch
   }
 
   expect shown == total
+}
+
+test "CALLERS matches the model's tree, however much is pruned" (batches: Batches) {
+  max_nodes = each(2, 7, 100_000)
+  var collected = State(max_nodes)
+  send(edit collected, "v1", batches)
+  branches = branches_of(batches, max_nodes)
+  for function in Function.all {
+    total = time_of(batches, function, "total")
+    if total == 0 {
+      expect ask(collected, "CALLERS v1 9 {function.name}") fails :no_function
+      continue
+    }
+
+    outermost = branches.filter(it => it.path.find(function) == it.path.size - 1)
+    var rows = ["<root>", "main", "parse", "print", "read"].map(caller => {
+      time =
+        outermost.filter(it => outermost_caller(it.path, function) == caller).sum(it => it.total)
+      (time, caller, "{time}")
+    })
+
+    folded = total - outermost.sum(it => it.total)
+    rows.push((folded, "<folded>", "{folded}"))
+    for limit in [1, 2, 9] {
+      expect ask(collected, "CALLERS v1 {limit} {function.name}") == report("{total}", rows, limit)
+    }
+  }
+}
+
+test "TREE and RELEASES match the model's tree, however much is pruned" (batches: Batches) {
+  max_nodes = each(2, 7, 100_000)
+  var collected = State(max_nodes)
+  send(edit collected, "v1", batches)
+  branches = branches_of(batches, max_nodes)
+  cpu = time_where(batches, _ => true)
+  expect ask(collected, "RELEASES") == ["OK 1", "{cpu} {observed(batches)} {branches.size} v1"]
+  for limit in [1, 2, 5, 1_000] {
+    rows = rows_below(heaviest(branches, limit), Branch { path: [], own: 0, total: cpu })
+    expect ask(collected, "TREE v1 {limit}") == ["OK {rows.size} {cpu} {observed(batches)}"] + rows
+  }
 }
 
 test "each row of a TREE is its own time plus the rows just below it" (batches: Batches) {
