@@ -19,6 +19,17 @@ fn name_functions(connection: Str, functions: Str) {
   expect send(connection, "NAMES {words.size}\n{words.join("\n")}\n").starts_with("OK ")
 }
 
+// All that a reader can find out about the server's releases, v1 and v2, and these functions.
+fn every_report(functions: Str) -> Text {
+  var requests = "RELEASES\nDIFF v1 v2 total 9\nDIFF v2 v1 total 9\n"
+  for release in ["v1", "v2"] {
+    requests.add("TOP {release} total 9\nTREE {release} 9\n")
+    for function in functions.words() { requests.add("CALLERS {release} 9 {function}\n") }
+  }
+
+  send("r", requests)
+}
+
 // ## Sending
 
 test "each connection has its own table of names, which it can add to" with scenarios {
@@ -88,6 +99,60 @@ test "a batch that's refused partway through counts for nothing" with scenarios 
     expect send("a", "BATCH v1 10000000 5 2\n{heaviest}{heaviest}")
       == Rejection.too_much_time.reply()
     expect send("a", "BATCH v1 10000000 5 1\n{heaviest}") == "OK 1000000000000000000 10\n"
+  })
+}
+
+// Too much time for any release, which is found only after the stacks' names have been looked up.
+fn overflowing_batch(release: Str, stack: Str) -> Text {
+  "BATCH {release} 10000000 5 101\n{"1000000000 {stack}\n".repeat(101)}"
+}
+
+test "a batch that's refused leaves no names behind, and begins no release" with scenarios {
+  with_server(() => {
+    name_functions("a", "main parse print")
+    expect send("a", "BATCH v1 10 5 1\n3 0\n") == "OK 30 5\n"
+    before = every_report("main parse print")
+    expect send("a", overflowing_batch(each("v1", "v2"), "0 1 2"))
+      == Rejection.too_much_time.reply()
+    expect every_report("main parse print") == before
+    expect send("r", "RELEASES\n") == "OK 1\n30 5 1 v1\n"
+    expect send("r", "CALLERS v1 9 parse\n") == Rejection.no_function.reply()
+
+    // The names can still be used, in another order.
+    expect send("a", "BATCH v1 10 5 1\n2 2 1\n") == "OK 50 10\n"
+    expect send("r", "TREE v1 9\n") == "OK 3 50 10\n0 30 30 main\n0 0 20 print\n1 20 20 parse\n"
+  })
+}
+
+test "a batch that ends badly leaves no names behind, and begins no release" with scenarios {
+  with_server(() => {
+    name_functions("a", "main parse")
+    expect send("a", "BATCH v1 10 5 1\n3 0\n") == "OK 30 5\n"
+    before = every_report("main parse")
+    (ending, reply) = each(("1 2\n", Rejection.bad_id.reply()), ("1 0", ""))
+    expect send("a", "BATCH {each("v1", "v2")} 10 5 2\n3 0 1\n{ending}") == reply
+    close("a")
+    expect every_report("main parse") == before
+  })
+}
+
+test "a batch that's refused takes nothing from those that arrive with it" with scenarios {
+  with_server(() => {
+    name_functions("a", "main parse")
+    name_functions("b", "print main")
+    name_functions("c", "refused parse")
+    replies = simulate(
+      only: [],
+      () => tasks.all(
+        () => send("a", "BATCH v1 10 1 1\n3 0 1\n"),
+        () => send("b", "BATCH v1 10 1 1\n3 1 0\n"),
+        () => send("c", overflowing_batch("v1", "0 1")),
+      ),
+    )
+    expect [replies.0, replies.1].sorted() == ["OK 30 1\n", "OK 60 2\n"]
+    expect replies.2 == Rejection.too_much_time.reply()
+    expect send("r", "TREE v1 9\n") == "OK 3 60 2\n0 0 60 main\n1 30 30 parse\n1 30 30 print\n"
+    expect send("r", "CALLERS v1 9 refused\n") == Rejection.no_function.reply()
   })
 }
 
@@ -256,7 +321,9 @@ test "a full server refuses only new releases, until one is dropped" with scenar
   with_server(() => {
     batches = List.filled_by(1_000, i => "BATCH v{i} 1 1 0\n").join("")
     expect send("a", batches) == "OK 0 1\n".repeat(1_000)
+    before = send("r", "RELEASES\n")
     expect send("a", "BATCH new 1 1 0\n") == Rejection.too_many_releases.reply()
+    expect before.starts_with("OK 1000\n") and send("r", "RELEASES\n") == before
     expect send("a", "BATCH v7 1 1 0\nDROP v0\nBATCH new 1 1 0\n") == "OK 0 2\nOK\nOK 0 1\n"
   })
 }

@@ -69,7 +69,17 @@ def largest_requests():
     assert other.batch("v2", [[0]]) == ["OK", "1000010", "2000"]
     assert other.batch("v2", [[0] * 1000] * 1000 + [[0]])[:2] == ["ERR", "too_large"]
 
-    for release in ["v1", "v2", "deep"]:
+    # One that has room for just one more name doesn't keep the first of two.
+    assert client.batch("v3", [range(1, 10), *every_name[1:20_000]]) == ["OK", "200000", "1000"]
+    before = client.rows("RELEASES")
+    other = Client()
+    assert other.send("NAMES 2", "first", "second") == ["OK", "2"]
+    assert other.batch("v3", [[0], [1]])[:2] == ["ERR", "too_many_functions"]
+    assert other.send("CALLERS v3 9 first")[:2] == ["ERR", "no_function"]
+    assert client.rows("RELEASES") == before
+    assert other.batch("v3", [[1]]) == ["OK", "200010", "2000"]
+
+    for release in ["v1", "v2", "v3", "deep"]:
         assert client.send(f"DROP {release}") == ["OK"]
 
 
