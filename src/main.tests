@@ -1,6 +1,6 @@
 // These tests run the real main on a simulated network and clock.
 import tasks
-import server/scenarios { checkpoint, close, send_sigterm, write_bytes }
+import server/scenarios { checkpoint, close, send_sigterm, wait, write_bytes }
 import ./rejection { Rejection }
 
 // The limit on nodes is small, so that a few stacks are enough to prune a tree.
@@ -325,6 +325,59 @@ test "a full server refuses only new releases, until one is dropped" with scenar
     expect send("a", "BATCH new 1 1 0\n") == Rejection.too_many_releases.reply()
     expect before.starts_with("OK 1000\n") and send("r", "RELEASES\n") == before
     expect send("a", "BATCH v7 1 1 0\nDROP v0\nBATCH new 1 1 0\n") == "OK 0 2\nOK\nOK 0 1\n"
+  })
+}
+
+// ## Silent and slow clients
+
+fn is_closed(connection: Str) -> Bool { write_bytes(connection, "", 100ms).is_closed() }
+
+test "a connection is closed after 15 minutes of silence, and its names go with it" with scenarios {
+  with_server(() => {
+    name_functions("a", "main")
+    wait(14m + 55s, jumps: 10)
+    expect send("a", "BATCH v1 10 1 1\n1 0\n") == "OK 10 1\n"
+    wait(14m + 55s, jumps: 10)
+    expect not is_closed("a")
+    wait(10s)
+    expect is_closed("a")
+
+    close("a")
+    expect send("a", "BATCH v1 10 1 1\n1 0\n") == Rejection.bad_id.reply()
+    expect send("r", "TOP v1 own 9\n") == "OK 1 10 1\n10 10 main\n"
+  })
+}
+
+test "a request that takes over a minute ends its connection, and counts for nothing"
+    with scenarios {
+  with_server(() => {
+    name_functions("a", "main")
+
+    // The client stalls, or trickles its first line, or trickles its samples.
+    header = "BATCH v1 10 1 99\n"
+    (start, trickle) = each((header, ""), ("BATCH v1", "1"), (header, "1 0\n"))
+    expect send("a", start) == ""
+    for _ in 0..5 {
+      wait(10s)
+      expect not write_bytes("a", trickle, 1s).is_closed()
+    }
+
+    wait(8s)
+    expect is_closed("a")
+    expect send("r", "RELEASES\n") == "OK 0\n"
+  })
+}
+
+test "each request has a minute of its own, even if it follows another with no pause"
+    with scenarios {
+  with_server(() => {
+    name_functions("a", "main")
+    wait(5m, jumps: 10)
+    expect send("a", "BATCH v1 10 1 1\n") == ""
+    for sent in 1..=3 {
+      wait(55s)
+      expect send("a", "1 0\nBATCH v1 10 1 1\n") == "OK {sent * 10} {sent}\n"
+    }
   })
 }
 
