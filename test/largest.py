@@ -1,33 +1,12 @@
 #!/usr/bin/env python3
 # Runs the built server with the largest requests that it allows, and then with many senders.
-import os
 import random
-import socket
-import subprocess
 from concurrent.futures import ThreadPoolExecutor
 
-PORT = int(os.environ["PORT"])
+from collector import Client, running
+
 NAMES = [f"{i:x>335}" for i in range(200_000)]  # Both the most names, and nearly the most bytes.
 rng = random.Random(1)
-
-
-class Client:
-    def __init__(self):
-        self.socket = socket.create_connection(("127.0.0.1", PORT), timeout=60)
-        self.replies = self.socket.makefile("r")
-
-    def send(self, *lines):
-        self.socket.sendall("".join(line + "\n" for line in lines).encode())
-        return self.replies.readline().split()
-
-    def batch(self, release, stacks, period=10):
-        lines = ["1 " + " ".join(map(str, stack)) for stack in stacks]
-        return self.send(f"BATCH {release} {period} 1000 {len(lines)}", *lines)
-
-    def rows(self, query):
-        reply = self.send(query)
-        assert reply[0] == "OK", reply
-        return [self.replies.readline().split() for _ in range(int(reply[1]))]
 
 
 def largest_requests():
@@ -97,13 +76,6 @@ def many_senders():
     assert Client().rows("RELEASES") == [["2000000", "2000000", "2", "fleet"]]
 
 
-command = [os.environ["PROGRAM"], "--listen", f"127.0.0.1:{PORT}"]
-with subprocess.Popen(command, stdout=subprocess.PIPE) as server:
-    try:
-        assert server.stdout.readline().startswith(b"listening on")
-        largest_requests()
-        many_senders()
-    finally:
-        server.terminate()
-
-assert server.returncode == 0
+with running():
+    largest_requests()
+    many_senders()

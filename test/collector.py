@@ -1,0 +1,43 @@
+# Starts the built server and talks to it, for the scripts beside this file.
+import contextlib
+import os
+import socket
+import subprocess
+
+PORT = int(os.environ["PORT"])
+
+
+@contextlib.contextmanager
+def running(*flags, **environment):
+    command = [os.environ["PROGRAM"], "--listen", f"127.0.0.1:{PORT}", *flags]
+    with subprocess.Popen(command, stdout=subprocess.PIPE, env=os.environ | environment) as server:
+        try:
+            assert server.stdout.readline().startswith(b"listening on")
+            yield
+        finally:
+            server.terminate()
+
+    assert server.returncode == 0
+
+
+class Client:
+    def __init__(self):
+        self.socket = socket.create_connection(("127.0.0.1", PORT), timeout=60)
+        self.replies = self.socket.makefile("r")
+
+    def send(self, *lines):
+        self.socket.sendall("".join(line + "\n" for line in lines).encode())
+        return self.replies.readline().split()
+
+    def batch(self, release, stacks, period=10):
+        lines = ["1 " + " ".join(map(str, stack)) for stack in stacks]
+        return self.send(f"BATCH {release} {period} 1000 {len(lines)}", *lines)
+
+    def rows(self, query):
+        reply = self.send(query)
+        assert reply[0] == "OK", reply
+        return [self.replies.readline().split() for _ in range(int(reply[1]))]
+
+    def close(self):
+        self.replies.close()
+        self.socket.close()
