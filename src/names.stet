@@ -26,7 +26,7 @@ fn has_room(count: Size, bytes: Size, name: Str) -> Bool {
 }
 
 // The names that one connection has sent, in order. A name may be there more than once.
-pub type SenderNames { pub readonly names: List<FunctionName> = [], bytes: Size = 0 }
+pub type SenderNames { pub readonly names: List<FunctionName> = [], pub readonly bytes: Size = 0 }
 
 pub fn SenderNames.new() -> SenderNames { SenderNames {} }
 

@@ -8,6 +8,11 @@ import ./samples { Batch }
 
 const max_releases = 1_000
 
+// These are estimates, from measuring the worst batches. test/memory.py fills a server to try them.
+const bytes_per_node = 200       // To build a node, rank it and keep it through a pruning.
+const copies_per_name = 8        // One sent, two kept, and the runtime's copies of those.
+const bytes_for_rows = 24 << 20  // To pick and write a report's rows, with the longest names.
+
 pub shared port Shared = SharedState<State>
 
 pub type State { max_nodes: Size, pub readonly releases: Table<Text, Release> = Table() }
@@ -25,6 +30,13 @@ pub fn new(max_nodes: Size) -> SharedState<State> {
 
 pub fn State.release(self, name: Str) -> read Release {
   @releases.get(name) else fail Rejection.no_release
+}
+
+// The memory that it may take to merge a batch, and then still answer any report. Each frame may
+// become a node, and each of the sender's names may be new to the release.
+pub fn State.memory_needed(self, batch: Batch, sender: SenderNames) -> Int {
+  nodes = @max_nodes + batch.samples.sum(sample => sample.stack.size)
+  nodes * bytes_per_node + sender.bytes * copies_per_name + bytes_for_rows
 }
 
 // A release's first batch creates it.

@@ -75,7 +75,8 @@ fn read_samples(
 
 // The whole batch is one change, so nobody sees its samples without its window.
 fn merge(batch: Batch, sender: SenderNames) -> Text {
-  if not config.has_memory_for_growth() { fail Rejection.out_of_memory }
+  needed = shared_state.read(Shared, state => state.memory_needed(batch, sender))
+  if not config.has_memory_for_growth(needed) { fail Rejection.out_of_memory }
   shared_state.change(Shared, (state, _) => {
     state.merge(batch, sender)
     merged = state.release(batch.release).profile
