@@ -1,7 +1,7 @@
 // Function names. Each sender numbers them in its own way, and so does each release.
 import shared_state { Table, Visitor }
 import ./rejection { Rejection }
-import ./samples { FunctionId }
+import ./samples { FunctionId, Sample }
 
 // These limit both a sender's table and a release's.
 const max_names = 200_000
@@ -95,4 +95,109 @@ pub fn ReleaseNames.intern(edit self, name: Str) -> FunctionId {
   @count += 1
   @bytes += name.size
   id
+}
+
+// ## Renumbering
+
+// The table would still be within its limits if it took every one of the sender's names.
+pub spec fn has_room_for(table: ReleaseNames, sender: SenderNames) -> Bool {
+  table.count + sender.names.count(name => table.id(name) is none) <= max_names
+    and table.bytes + sender.names.sum(name => if table.id(name) is none { name.size } else { 0 })
+      <= max_name_bytes
+}
+
+// Every name has kept its id, and no new name has taken one that was in use.
+pub spec fn extends(now: ReleaseNames, was: ReleaseNames) -> Bool {
+  now.count >= was.count and every name: Text {
+    if was.id(name) is some(id) {
+      now.id(name) == id
+    } else {
+      now.id(name) is none or (now.id(name) is some(added) and added >= was.count)
+    }
+  }
+}
+
+// The two stacks name the same functions, one by the release's ids and one by the sender's.
+pub spec fn same_stack(
+  ours: [FunctionId],
+  table: ReleaseNames,
+  theirs: [FunctionId],
+  sender: SenderNames,
+) -> Bool {
+  ours.size == theirs.size and every depth in 0..ours.size {
+    sender.names.get(theirs[depth]) is some(name) and table.id(name) == ours[depth]
+  }
+}
+
+// Returns the samples with the release's ids in place of the sender's. If it fails, it may have
+// added some of their names.
+pub fn ReleaseNames.renumber(edit self, sent: [Sample], sender: SenderNames) -> List<Sample> {
+  claim extends(self, old self)
+  claim if has_room_for(old self, sender) { succeeds }
+  claim if succeeds {
+    result.size == sent.size and every at in 0..sent.size {
+      result[at].count == sent[at].count
+        and same_stack(result[at].stack, self, sent[at].stack, sender)
+    }
+  }
+
+  var our_ids = Map<FunctionId, FunctionId>()  // By the sender's id, so a name is looked up once.
+  var renumbered = List<Sample>()
+  renumbered.reserve(sent.size)
+  for at, sample in sent {
+    invariant extends(self, old self)
+    invariant if has_room_for(old self, sender) { has_room_for(self, sender) }
+    invariant is_cache(our_ids, self, sender)
+    invariant renumbered.size == at and every done in 0..at {
+      renumbered[done].count == sent[done].count
+        and same_stack(renumbered[done].stack, self, sent[done].stack, sender)
+    }
+
+    stack = @renumber_stack(sample.stack, sender, edit our_ids)
+    renumbered.push(Sample { count: sample.count, stack })
+  }
+
+  renumbered
+}
+
+spec fn is_cache(
+  our_ids: Map<FunctionId, FunctionId>,
+  table: ReleaseNames,
+  sender: SenderNames,
+) -> Bool {
+  every theirs, ours in our_ids {
+    sender.names.get(theirs) is some(name) and table.id(name) == ours
+  }
+}
+
+fn ReleaseNames.renumber_stack(
+  edit self,
+  stack: [FunctionId],
+  sender: SenderNames,
+  edit our_ids: Map<FunctionId, FunctionId>,
+) -> List<FunctionId> {
+  proved require is_cache(our_ids, self, sender)
+  claim extends(self, old self) and is_cache(our_ids, self, sender)
+  claim if has_room_for(old self, sender) { succeeds and has_room_for(self, sender) }
+  claim if succeeds { same_stack(result, self, stack, sender) }
+
+  var ours = List<FunctionId>()
+  ours.reserve(stack.size)
+  for depth, id in stack {
+    invariant extends(self, old self) and is_cache(our_ids, self, sender)
+    invariant if has_room_for(old self, sender) { has_room_for(self, sender) }
+    invariant same_stack(ours, self, stack[..depth], sender)
+
+    ours.push(our_ids.get_or_insert_by(id, () => @intern_from(sender, id)))
+  }
+
+  ours
+}
+
+fn ReleaseNames.intern_from(edit self, sender: SenderNames, id: FunctionId) -> FunctionId {
+  claim extends(self, old self)
+  claim if has_room_for(old self, sender) { succeeds and has_room_for(self, sender) }
+  claim if succeeds { sender.names.get(id) is some(name) and @id(name) == result }
+
+  @intern(sender.names[id])
 }
