@@ -15,6 +15,7 @@ pub type Release {
 
 pub fn Release.new() -> Release {
   claim result.profile.root.total == 0 and result.profile.observed_ms == 0
+  claim result.names.count == 0
 
   Release {}
 }

@@ -16,9 +16,19 @@ const bytes_for_rows = 24 << 20  // To pick and write a report's rows, with the 
 pub shared port Shared = SharedState<State>
 
 pub type State { max_nodes: Size, pub readonly releases: Table<Text, Release> = Table() }
+  // Every release has been observed, so it has a rate, and its tree is within the limit.
+  claim every name: Text {
+    if @releases.get(name) is some(known) {
+      known.profile.observed_ms > 0 and known.profile.root.size <= @max_nodes
+    }
+  }
 
 // `max_nodes` limits each release's tree.
-pub fn State.new(max_nodes: Size) -> State { State { max_nodes } }
+pub fn State.new(max_nodes: Size) -> State {
+  claim every name: Text { not result.releases.has(name) }
+
+  State { max_nodes }
+}
 
 fn State.visit_tables(edit self, edit visitor: Visitor) {
   @releases.visit_with_rows(edit visitor, Release.visit_tables)
@@ -41,14 +51,48 @@ pub fn State.memory_needed(self, batch: Batch, sender: SenderNames) -> Int {
 
 // A release's first batch creates it.
 pub fn State.merge(edit self, batch: Batch, sender: SenderNames) {
+  spec was = (old self).release_or_new(batch.release)
+
+  // **Whole batches.** A batch counts in full or not at all, and only toward its own release.
+  claim if fails { identical(self, old self) }
+  claim if succeeds {
+    @releases.get(batch.release) is some(now) and release.has_counted(now, was, batch, sender)
+  }
+
+  claim only_changes(self, old self, batch.release)
+
+  // It's refused only for want of room.
+  spec has_place = (old @releases).has(batch.release) or (old @releases).size() < max_releases
+  claim if has_place {
+    if release.can_take(was, batch, sender) { succeeds }
+  } else {
+    fails
+  }
+
   if @releases.size() >= max_releases and not @releases.has(batch.release) {
     fail Rejection.too_many_releases
   }
 
-  @releases.get_or_insert(batch.release, Release()).merge(batch, sender, @max_nodes)
+  var merged = @release_or_new(batch.release)
+  merged.merge(batch, sender, @max_nodes)
+  @releases.put(batch.release, merged)
 }
 
+// The copy shares its names and its tree's nodes with the original.
+fn State.release_or_new(self, name: Str) -> Release { @releases.get(name) else Release() }
+
 pub fn State.drop_release(edit self, name: Str) {
+  claim fails == not (old @releases).has(name)
+  claim not @releases.has(name)
+  claim only_changes(self, old self, name)
+
   if not @releases.has(name) { fail Rejection.no_release }
   @releases.remove(name)
+}
+
+// No other release has been added, removed or changed in any way.
+spec fn only_changes(now: State, was: State, name: Str) -> Bool {
+  now.max_nodes == was.max_nodes and every other: Text {
+    other == name or identical(now.releases.get(other), was.releases.get(other))
+  }
 }
