@@ -9,7 +9,7 @@ import ./protocol { max_line_size }
 import ./queries
 import ./rejection { Rejection }
 import ./samples { Batch, Sample }
-import ./state { Shared }
+import ./state { Shared, State }
 
 const max_frames_per_batch = 1_000_000
 
@@ -37,6 +37,21 @@ pub fn handle_connection(edit connection: listener.Connection) {
 }
 
 fn respond(edit connection: listener.Connection, edit sender: SenderNames) -> Text {
+  // A request is at most one change, and none if it's rejected or cut off.
+  claim shared_state.change.calls.size <= 1
+  claim if fails { shared_state.change never returned _ }
+
+  // A batch is merged only when all of its lines have arrived, and as its first line describes it.
+  claim if succeeds {
+    after protocol.parse_request(_) returned :batch(_, _, _, _) { State.merge returned _ }
+  }
+
+  claim before State.merge(_, batch, _) {
+    last protocol.parse_request returned :batch(release, period, window, lines)
+      and (batch.release, batch.period, batch.window) == (release, period, window)
+      and batch.samples.size == lines
+  }
+
   match protocol.parse_request(connection.read_line(max_line_size)) {
     :query(query) => shared_state.read(Shared, state => queries.run(state, query))
     :drop(release) => {
@@ -62,6 +77,8 @@ fn read_samples(
   lines: Int,
   name_count: Size,
 ) -> List<Sample> {
+  claim if succeeds and lines >= 0 { result.size == lines }
+
   var received = List<Sample>(), frames = 0
   for _ in 0..lines {
     sample = protocol.parse_sample(connection.read_line(max_line_size), name_count)
@@ -78,6 +95,9 @@ fn merge(batch: Batch, sender: SenderNames) -> Text {
   needed = shared_state.read(Shared, state => state.memory_needed(batch, sender))
   if not config.has_memory_for_growth(needed) { fail Rejection.out_of_memory }
   shared_state.change(Shared, (state, _) => {
+    // A change may be run again on a new draft, so this is about one run.
+    claim State.merge.calls.size <= 1
+
     state.merge(batch, sender)
     merged = state.release(batch.release).profile
     "OK {merged.root.total} {merged.observed_ms}\n"
