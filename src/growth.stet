@@ -28,3 +28,18 @@ pub proof fn length_is_ignored(short: Usage, long: Usage, times: Int) {
 
   claim between(short, long) == 0
 }
+
+// A rate that's higher after rounding was higher before it.
+pub proof fn is_real(cpu_before: Int, ms_before: Int, cpu_after: Int, ms_after: Int) {
+  require cpu_before >= 0, cpu_after >= 0, ms_before > 0, ms_after > 0
+
+  spec was = cpu_before * 1_000 / ms_before
+  spec now = cpu_after * 1_000 / ms_after
+  claim if now > was { cpu_after * ms_before > cpu_before * ms_after }
+
+  prove cpu_before * 1_000 * ms_after < (was + 1) * ms_before * ms_after
+  prove now * ms_after * ms_before <= cpu_after * 1_000 * ms_before
+  prove if now > was {
+    (was + 1) * ms_before * ms_after <= now * ms_after * ms_before
+  }
+}

@@ -1,12 +1,10 @@
 // The commands that only read. Each returns its whole reply.
-import ./growth { Usage }
+import ./hotspots
 import ./names { ReleaseNames }
-import ./profile { Cost }
 import ./protocol { Measure, Query }
 import ./ranking { Ranking, Row }
 import ./rejection { Rejection }
 import ./release { Release }
-import ./samples { Micros }
 import ./state { State }
 import ./tree { Node }
 
@@ -32,12 +30,7 @@ fn releases(state: State) -> Text {
 
 fn top(release: Release, measure: Measure, limit: Size) -> Text {
   profile = release.profile
-  var ranking = Ranking(limit)
-  for id, cost in profile.costs {
-    ranking.offer(measured(cost, measure), [cost.own, cost.total], release.names.name(u32(id)))
-  }
-
-  listing(ranking.finish(), [profile.root.total, profile.observed_ms])
+  listing(hotspots.hottest(release, measure, limit), [profile.root.total, profile.observed_ms])
 }
 
 // Shows the heaviest nodes. The rest are folded for this reply, so that its rows still add up.
@@ -78,32 +71,11 @@ fn callers(release: Release, name: Str, limit: Size) -> Text {
   listing(ranking.finish(), [release.profile.cost(function).total])
 }
 
-// Only a function that's in the later release can have grown. The two are matched by name.
 fn diff(before: Release, after: Release, measure: Measure, limit: Size) -> Text {
-  var ranking = Ranking(limit)
-  for id, cost in after.profile.costs {
-    name = after.names.name(u32(id))
-    earlier = usage(before, measured(before.cost_of(name), measure))
-    later = usage(after, measured(cost, measure))
-    increase = growth.between(earlier, later)
-    ranking.offer(increase, [increase, earlier.rate(), later.rate()], name)
-  }
+  proved require before.profile.observed_ms > 0 and after.profile.observed_ms > 0
 
-  listing(ranking.finish(), [overall_rate(before), overall_rate(after)])
-}
-
-// Every release has been observed, since its first batch had a window.
-fn usage(release: Release, cpu: Micros) -> Usage {
-  Usage { cpu, observed_ms: release.profile.observed_ms }
-}
-
-fn overall_rate(release: Release) -> i128 { usage(release, release.profile.root.total).rate() }
-
-fn measured(cost: Cost, measure: Measure) -> Micros {
-  match measure {
-    :own => cost.own
-    :total => cost.total
-  }
+  rows = hotspots.grown(before, after, measure, limit)
+  listing(rows, [hotspots.overall_rate(before), hotspots.overall_rate(after)])
 }
 
 // The first line says how many rows follow. A name comes last in its row, since it may have spaces.
