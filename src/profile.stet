@@ -1,6 +1,8 @@
 // Where one release's processor time went.
 import ./rejection { Rejection }
-import ./samples { FunctionId, Micros, Period, Sample, Window, time_ending_in, time_of, time_with }
+import ./samples {
+  FunctionId, Micros, Period, Sample, Window, ids_are_below, time_ending_in, time_of, time_with,
+}
 import ./tree { Node, TimeByCaller }
 
 // `own` is the time in the function's own code, and `total` includes all that it calls.
@@ -45,6 +47,10 @@ pub fn Profile.add(edit self, take batch: List<Sample>, period: Period, window: 
     }
   }
 
+  claim every bound: Size {
+    if old @costs.size <= bound and ids_are_below(batch, bound) { @costs.size <= bound }
+  }
+
   time = batch.sum(sample => i128(samples.weight(sample.count, period)))
   if time > samples.max_micros - @root.total { fail Rejection.too_much_time }
   charge_batch(edit @costs, batch, period)
@@ -56,6 +62,10 @@ fn charge_batch(edit costs: List<Cost>, batch: [Sample], period: Period) {
   claim every f: FunctionId {
     cost_in(costs, f).total == cost_in(old costs, f).total + time_with(batch, period, f, 0)
       and cost_in(costs, f).own == cost_in(old costs, f).own + time_ending_in(batch, period, f)
+  }
+
+  claim every bound: Size {
+    if old costs.size <= bound and ids_are_below(batch, bound) { costs.size <= bound }
   }
 
   for sample in batch {
@@ -72,6 +82,8 @@ fn charge(edit costs: List<Cost>, stack: [FunctionId], weight: Micros) {
   claim every f: FunctionId {
     cost_in(costs, f).own == cost_in(old costs, f).own + if stack.last() == f { weight } else { 0 }
   }
+
+  claim costs.size == old costs.size or stack.any(function => function + 1 == costs.size)
 
   for depth, function in stack {
     invariant every f: FunctionId { cost_in(costs, f).own == cost_in(old costs, f).own }

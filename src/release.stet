@@ -9,9 +9,7 @@ pub type Release {
   pub readonly profile: Profile = Profile(),
 }
   // Only a function that has a name has a cost, so a new name starts from nothing.
-  claim every function: FunctionId {
-    function < @names.count or @profile.cost(function).total == 0
-  }
+  claim @profile.costs.size <= @names.count
 
 pub fn Release.new() -> Release {
   claim result.profile.root.total == 0 and result.profile.observed_ms == 0
@@ -84,7 +82,7 @@ proof fn times_match(ours: [Sample], table: ReleaseNames, batch: Batch, sender: 
   }
 
   claim time_of(ours, batch.period) == time_of(batch.samples, batch.period)
-  claim every f: FunctionId { f < table.count or time_with(ours, batch.period, f, 0) == 0 }
+  claim samples.ids_are_below(ours, table.count)
   claim every name: Text {
     total_named(batch, sender, name)
       == if table.id(name) is some(f) { time_with(ours, batch.period, f, 0) } else { 0 }

@@ -53,3 +53,9 @@ pub spec fn has_from(stack: [FunctionId], function: FunctionId, depth: Int) -> B
 pub spec fn time_ending_in(batch: [Sample], period: Period, function: FunctionId) -> Int {
   batch.sum(sample => if sample.stack.last() == function { sample.count * period } else { 0 })
 }
+
+pub spec fn ids_are_below(batch: [Sample], bound: Int) -> Bool {
+  every sample in batch {
+    every function in sample.stack { function < bound }
+  }
+}

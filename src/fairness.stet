@@ -1,0 +1,105 @@
+// Proves that neither how often a release is sampled nor how long it's observed changes what TOP
+// and DIFF say about it. There's no code here, only what follows from the claims on merging.
+import ./hotspots
+import ./names { SenderNames }
+import ./protocol { Measure }
+import ./release { Release, has_counted, own_named, total_named }
+import ./samples { Batch, time_of }
+
+// `long` saw the same stacks as `short`, each for `times` as long, in a window `times` as long.
+// The two may have been sampled at any rates.
+spec fn is_same_work(short: Batch, long: Batch, times: Int) -> Bool {
+  long.window == short.window * times
+    and long.samples.size == short.samples.size
+    and every at, sample in short.samples {
+      long.samples[at].stack == sample.stack
+        and long.samples[at].count * long.period == sample.count * short.period * times
+    }
+}
+
+// `long` was observed for `times` as long, and every function took `times` as long in it. That's
+// true of two new releases.
+spec fn in_proportion(short: Release, long: Release, times: Int) -> Bool {
+  long.profile.observed_ms == short.profile.observed_ms * times
+    and long.profile.root.total == short.profile.root.total * times
+    and every name: Text {
+      long.cost_of(name).own == short.cost_of(name).own * times
+        and long.cost_of(name).total == short.cost_of(name).total * times
+    }
+}
+
+// **Rates.** Sampling `times` as often, and so seeing each stack `times` as often, gives a release
+// the same time and every function the same cost, whatever the release held before.
+pub proof fn rate_is_ignored(
+  was: Release,
+  sender: SenderNames,
+  slow: Batch,
+  fast: Batch,
+  times: Int,
+  after_slow: Release,
+  after_fast: Release,
+) {
+  require slow.period == fast.period * times, slow.window == fast.window
+  require slow.samples.size == fast.samples.size
+  require every at, sample in slow.samples {
+    fast.samples[at].stack == sample.stack and fast.samples[at].count == sample.count * times
+  }
+
+  require has_counted(after_slow, was, slow, sender), has_counted(after_fast, was, fast, sender)
+  claim in_proportion(after_slow, after_fast, 1)
+
+  same_work_stays_in_proportion(was, was, sender, slow, fast, 1, after_slow, after_fast)
+}
+
+// Two releases that are sent the same work stay in proportion, batch after batch.
+pub proof fn same_work_stays_in_proportion(
+  short_was: Release,
+  long_was: Release,
+  sender: SenderNames,
+  short_batch: Batch,
+  long_batch: Batch,
+  times: Int,
+  short: Release,
+  long: Release,
+) {
+  require in_proportion(short_was, long_was, times), is_same_work(short_batch, long_batch, times)
+  require has_counted(short, short_was, short_batch, sender)
+  require has_counted(long, long_was, long_batch, sender)
+  claim in_proportion(short, long, times)
+
+  times_scale(short_batch, long_batch, sender, times)
+}
+
+proof fn times_scale(short: Batch, long: Batch, sender: SenderNames, times: Int) {
+  require is_same_work(short, long, times)
+  claim time_of(long.samples, long.period) == time_of(short.samples, short.period) * times
+  claim every name: Text {
+    total_named(long, sender, name) == total_named(short, sender, name) * times
+      and own_named(long, sender, name) == own_named(short, sender, name) * times
+  }
+
+  decreases short.samples.size
+
+  if short.samples.size > 0 {
+    last = short.samples.size - 1
+    times_scale(
+      Batch { ..short, samples: short.samples[..last] },
+      Batch { ..long, samples: long.samples[..last] },
+      sender,
+      times,
+    )
+  }
+}
+
+// **Observation.** DIFF has no rows for two releases that are in proportion, in either order.
+pub proof fn length_is_ignored(
+  short: Release,
+  long: Release,
+  times: Int,
+  measure: Measure,
+  limit: Size,
+) {
+  require in_proportion(short, long, times), short.profile.observed_ms > 0, times > 0
+  claim hotspots.grown(short, long, measure, limit).is_empty()
+  claim hotspots.grown(long, short, measure, limit).is_empty()
+}
