@@ -8,12 +8,20 @@ pub type Node {
   pub readonly own: Micros = 0,     // The time in stacks that end here.
   pub readonly folded: Micros = 0,  // The total of one child that stands for all the pruned ones.
   pub readonly total: Micros = 0,
-  pub readonly size: Size = 0,          // How many nodes are below this one.
-  pub readonly calls: List<Call> = [],  // Sorted by function, for merging.
+  pub readonly size: Size = 0,  // How many nodes are below this one.
+  pub readonly calls: List<Call> = [],
 }
   // **Totals.** A node's total is its own weight plus its children's.
   claim @total == @own + @folded + @calls.sum(call => call.node.total)
   claim @size == @calls.sum(call => 1 + call.node.size)
+  // A path has one node, and merging can walk a node's calls in step with the sorted stacks.
+  claim in_order(@calls)
+
+pub spec fn in_order(calls: [Call]) -> Bool {
+  every later in 0..calls.size {
+    every earlier in 0..later { calls[earlier].function < calls[later].function }
+  }
+}
 
 pub fn Node.new() -> Node { Node {} }
 
@@ -27,12 +35,14 @@ pub fn Node.merged(self, take batch: List<Sample>, period: Period) -> Node {
   }
 
   batch.sort_by(sample => sample.stack[..])
+  prove is_sorted_from(batch, 0)
   @merged_sorted(batch, period, 0)
 }
 
 // The stacks are sorted, and their first `depth` functions lead to this node. Each node is rebuilt
 // once for the whole batch. To edit it once for each stack would copy its children every time.
 fn Node.merged_sorted(self, batch: [Sample], period: Period, depth: Size) -> Node {
+  proved require is_sorted_from(batch, depth)
   claim result.total == @total + time_of(batch, period)
   claim every f: FunctionId {
     time_in(result.calls, f) == time_in(@calls, f) + time_with(batch, period, f, depth)
@@ -47,12 +57,15 @@ fn Node.merged_sorted(self, batch: [Sample], period: Period, depth: Size) -> Nod
         == time_in(@calls[..next_call], f) + time_with(batch[..start], period, f, depth)
     }
 
+    invariant in_order(calls) and all_precede(calls, @calls[next_call..], batch[start..], depth)
+
     function = batch[start].stack.get(depth) else {
       own += samples.weight(batch[start].count, period)
       start += 1
       continue
     }
 
+    proof first_is_least(batch, start, depth)
     while next_call < @calls.size and @calls[next_call].function < function {
       invariant own + calls.sum(call => call.node.total)
         == @own + @calls[..next_call].sum(call => call.node.total) + time_of(batch[..start], period)
@@ -60,6 +73,8 @@ fn Node.merged_sorted(self, batch: [Sample], period: Period, depth: Size) -> Nod
         time_in(calls, f)
           == time_in(@calls[..next_call], f) + time_with(batch[..start], period, f, depth)
       }
+
+      invariant in_order(calls) and all_precede(calls, @calls[next_call..], batch[start..], depth)
 
       calls.push(@calls[next_call])
       next_call += 1
@@ -69,6 +84,7 @@ fn Node.merged_sorted(self, batch: [Sample], period: Period, depth: Size) -> Nod
     before = if is_known { @calls[next_call].node } else { Frozen.of(Node()) }
     if is_known { next_call += 1 }
     end = end_of_run(batch, start, depth)
+    proof run_is_sorted(batch, start, end, function, depth)
 
     // allow(may-not-terminate): it goes no deeper than the longest stack.
     child = before.merged_sorted(batch[start..end], period, depth + 1)
@@ -86,6 +102,7 @@ fn end_of_run(batch: [Sample], start: Size, depth: Size) -> Size {
   require start < batch.size
   claim start < result <= batch.size
   claim every i in start..result { batch[i].stack.get(depth) == batch[start].stack.get(depth) }
+  claim result == batch.size or batch[result].stack.get(depth) != batch[start].stack.get(depth)
 
   var end = start + 1
   while end < batch.size and batch[end].stack.get(depth) == batch[start].stack.get(depth) {
@@ -96,6 +113,8 @@ fn end_of_run(batch: [Sample], start: Size, depth: Size) -> Size {
 }
 
 fn node_of(own: Micros, folded: Micros, take calls: List<Call>) -> Node {
+  proved require in_order(calls)
+
   total = own + folded + calls.sum(call => call.node.total)
   Node { own, folded, total, size: calls.sum(call => 1 + call.node.size), calls }
 }
@@ -187,6 +206,9 @@ fn Node.above(self, cutoff: Rank, depth: Int) -> Node {
       == @folded + @calls[..at].sum(done => done.node.total)
     invariant calls.sum(kept => 1 + kept.node.size) <= count_above(@calls[..at], cutoff, depth)
     invariant every f: FunctionId { time_in(calls, f) <= time_in(@calls[..at], f) }
+    invariant in_order(calls) and every kept in calls {
+      every later in @calls[at..] { kept.function < later.function }
+    }
 
     if rank(call.node.value, depth) > cutoff {
       child = call.node.above(cutoff, depth + 1)
@@ -242,4 +264,40 @@ proof fn run_adds_up(
         == (f == function or samples.has_from(sample.stack, f, depth + 1))
     }
   }
+}
+
+// The stacks are in order of what they have from `depth` on.
+spec fn is_sorted_from(batch: [Sample], depth: Int) -> Bool {
+  0 <= depth
+    and (every sample in batch { depth <= sample.stack.size })
+    and every later in 0..batch.size {
+      every earlier in 0..later { batch[earlier].stack[depth..] <= batch[later].stack[depth..] }
+    }
+}
+
+// The calls that are done come before those that are left, and before the stacks that are left.
+spec fn all_precede(done: [Call], left: [Call], stacks: [Sample], depth: Int) -> Bool {
+  every call in done {
+    (every later in left { call.function < later.function }) and every sample in stacks {
+      sample.stack.get(depth) is some(next) and call.function < next
+    }
+  }
+}
+
+proof fn first_is_least(batch: [Sample], start: Int, depth: Size) {
+  require is_sorted_from(batch, depth), 0 <= start < batch.size, depth < batch[start].stack.size
+  claim every at in start..batch.size {
+    batch[at].stack.get(depth) is some(next) and batch[start].stack[depth] <= next
+  }
+}
+
+proof fn run_is_sorted(batch: [Sample], start: Int, end: Int, function: FunctionId, depth: Size) {
+  require is_sorted_from(batch, depth), 0 <= start < end <= batch.size
+  require every i in start..end { batch[i].stack.get(depth) == function }
+  require end == batch.size or batch[end].stack.get(depth) != function
+  claim is_sorted_from(batch[start..end], depth + 1)
+  claim every sample in batch[end..] { sample.stack.get(depth) is some(next) and function < next }
+
+  first_is_least(batch, start, depth)
+  if end < batch.size { first_is_least(batch, end, depth) }
 }
