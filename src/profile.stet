@@ -105,6 +105,7 @@ pub fn Profile.prune(edit self, max_nodes: Size) {
   claim @root.total == old @root.total and @costs == old @costs and @observed_ms == old @observed_ms
   claim @root.size <= max_nodes
   claim if old @root.size <= max_nodes { identical(self, old self) }
+  claim if old @root.size > max_nodes { tree.keeps_heaviest(old @root, @root, max_nodes / 2) }
 
   if @root.size > max_nodes { @root = @root.pruned(max_nodes / 2) }
 }

@@ -25,6 +25,15 @@ pub spec fn in_order(calls: [Call]) -> Bool {
 
 pub fn Node.new() -> Node { Node {} }
 
+// The node that these calls lead to.
+pub spec fn node_at(node: Node, path: [FunctionId]) -> Node? {
+  claim if result is some(found) { found.total <= node.total }
+
+  first = path.first() else return node
+  call = try node.calls.first_where(call => call.function == first)
+  node_at(call.node.value, path[1..])
+}
+
 // ## Merging
 
 // Returns the tree with a batch's samples merged into it.
@@ -165,14 +174,38 @@ pub fn Node.pruned(self, limit: Size) -> Node {
   claim result.total == @total and result.own == @own
   claim result.size <= limit
   claim every f: FunctionId { time_in(result.calls, f) <= time_in(@calls, f) }
+  claim keeps_heaviest(self, result, limit)
 
+  proof count_is_within_size(self, 0)
   if @size <= limit { return self }
   var ranks = List<Rank>()
   @list_ranks(0, edit ranks)
   ranks.sort()
   cutoff = ranks[ranks.size - limit - 1]
   proof few_outrank(ranks, ranks.size - limit - 1)
+  proof cutoff_is_exact(ranks, ranks.size - limit - 1)
   @above(cutoff, 0)
+}
+
+// A node is kept, with the same times, exactly when it fits along with its equals and betters.
+pub spec fn keeps_heaviest(whole: Node, kept: Node, limit: Int) -> Bool {
+  every path: List<FunctionId> {
+    if node_at(whole, path) is some(node)
+        and (path.is_empty() or rivals(whole, node.total, path.size) <= limit) {
+      has_same_times(node_at(kept, path), node)
+    } else {
+      node_at(kept, path) is none
+    }
+  }
+}
+
+// How many nodes are heavier than `total`, or as heavy and at most `length` calls from the root.
+spec fn rivals(root: Node, total: Micros, length: Size) -> Int {
+  count_above(root.calls, (total, -length), 0)
+}
+
+spec fn has_same_times(found: Node?, node: Node) -> Bool {
+  found is some(kept) and kept.own == node.own and kept.total == node.total
 }
 
 // Adds the rank of every node below this one, whose children are at `depth`.
@@ -199,6 +232,7 @@ fn Node.above(self, cutoff: Rank, depth: Int) -> Node {
   claim result.total == @total and result.own == @own
   claim result.size <= count_above(@calls, cutoff, depth)
   claim every f: FunctionId { time_in(result.calls, f) <= time_in(@calls, f) }
+  claim is_cut(self, result, cutoff, depth)
 
   var calls = List<Call>(), folded = @folded
   for at, call in @calls {
@@ -210,6 +244,8 @@ fn Node.above(self, cutoff: Rank, depth: Int) -> Node {
       every later in @calls[at..] { kept.function < later.function }
     }
 
+    invariant are_cut(@calls[..at], calls, cutoff, depth)
+
     if rank(call.node.value, depth) > cutoff {
       child = call.node.above(cutoff, depth + 1)
       calls.push(Call { function: call.function, node: Frozen.of(child) })
@@ -218,7 +254,69 @@ fn Node.above(self, cutoff: Rank, depth: Int) -> Node {
     }
   }
 
-  node_of(@own, folded, calls)
+  cut = node_of(@own, folded, calls)
+  proof cut_by_calls(self, cut, cutoff, depth)
+  cut
+}
+
+// `cut` has just the nodes of `whole` that outrank `cutoff`, with the same times.
+spec fn is_cut(whole: Node, cut: Node, cutoff: Rank, depth: Int) -> Bool {
+  every path: List<FunctionId> {
+    if node_at(whole, path) is some(node)
+        and (path.is_empty() or (node.total, 1 - depth - path.size) > cutoff) {
+      has_same_times(node_at(cut, path), node)
+    } else {
+      node_at(cut, path) is none
+    }
+  }
+}
+
+spec fn are_cut(whole: [Call], cut: [Call], cutoff: Rank, depth: Int) -> Bool {
+  (every kept in cut {
+    any call in whole {
+      call.function == kept.function
+        and (call.node.total, -depth) > cutoff
+        and is_cut(call.node.value, kept.node.value, cutoff, depth + 1)
+    }
+  })
+    and every call in whole {
+      if (call.node.total, -depth) > cutoff {
+        any kept in cut { kept.function == call.function }
+      }
+    }
+}
+
+proof fn cut_by_calls(whole: Node, cut: Node, cutoff: Rank, depth: Int) {
+  require cut.own == whole.own,
+    cut.total == whole.total,
+    are_cut(whole.calls, cut.calls, cutoff, depth)
+  claim is_cut(whole, cut, cutoff, depth)
+}
+
+proof fn count_is_within_size(node: Node, depth: Int) {
+  claim every cutoff: Rank { count_above(node.calls, cutoff, depth) <= node.size }
+
+  prove every call in node.calls {
+    every cutoff: Rank {
+      count_above(call.node.calls, cutoff, depth + 1) <= call.node.size
+    }
+  } by {
+    count_is_within_size(call.node.value, depth + 1)
+  }
+}
+
+proof fn cutoff_is_exact(ranks: [Rank], at: Int) {
+  require ranks.is_sorted(), 0 <= at < ranks.size
+  claim every cutoff: Rank {
+    (ranks.count(it => it > cutoff) < ranks.size - at) == (cutoff >= ranks[at])
+  } by {
+    count_range(ranks[..at + 1], it => it > cutoff)
+    count_range(ranks[..at], it => it > cutoff)
+    count_range(ranks[at + 1..], it => it > cutoff)
+    if cutoff < ranks[at] {
+      prove ranks[at..].count(it => it > cutoff) == ranks.size - at
+    }
+  }
 }
 
 // How many nodes in these branches outrank `cutoff`.
