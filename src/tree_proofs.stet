@@ -1,0 +1,137 @@
+// The lemmas for tree.stet, and the terms that only its proofs use.
+part of tree
+
+// ## Merging
+
+// How a run of stacks that all have `function` at `depth` adds to the time of those before it.
+proof fn run_adds_up(
+  batch: [Sample],
+  period: Period,
+  start: Int,
+  end: Int,
+  function: FunctionId,
+  depth: Size,
+) {
+  require 0 <= start <= end <= batch.size
+  require every i in start..end { batch[i].stack.get(depth) == function }
+
+  spec run = batch[start..end]
+  claim time_of(batch[..end], period) == time_of(batch[..start], period) + time_of(run, period)
+  claim every f: FunctionId {
+    time_with(batch[..end], period, f, depth)
+      == time_with(batch[..start], period, f, depth)
+        + if f == function { time_of(run, period) } else { time_with(run, period, f, depth + 1) }
+  }
+
+  prove every f: FunctionId {
+    every sample in run {
+      samples.has_from(sample.stack, f, depth)
+        == (f == function or samples.has_from(sample.stack, f, depth + 1))
+    }
+  }
+}
+
+// The stacks are in order of what they have from `depth` on.
+spec fn is_sorted_from(batch: [Sample], depth: Int) -> Bool {
+  0 <= depth
+    and (every sample in batch { depth <= sample.stack.size })
+    and every later in 0..batch.size {
+      every earlier in 0..later { batch[earlier].stack[depth..] <= batch[later].stack[depth..] }
+    }
+}
+
+// The calls that are done come before those that are left, and before the stacks that are left.
+spec fn all_precede(done: [Call], left: [Call], stacks: [Sample], depth: Int) -> Bool {
+  every call in done {
+    (every later in left { call.function < later.function }) and every sample in stacks {
+      sample.stack.get(depth) is some(next) and call.function < next
+    }
+  }
+}
+
+proof fn first_is_least(batch: [Sample], start: Int, depth: Size) {
+  require is_sorted_from(batch, depth), 0 <= start < batch.size, depth < batch[start].stack.size
+  claim every at in start..batch.size {
+    batch[at].stack.get(depth) is some(next) and batch[start].stack[depth] <= next
+  }
+}
+
+proof fn run_is_sorted(batch: [Sample], start: Int, end: Int, function: FunctionId, depth: Size) {
+  require is_sorted_from(batch, depth), 0 <= start < end <= batch.size
+  require every i in start..end { batch[i].stack.get(depth) == function }
+  require end == batch.size or batch[end].stack.get(depth) != function
+  claim is_sorted_from(batch[start..end], depth + 1)
+  claim every sample in batch[end..] { sample.stack.get(depth) is some(next) and function < next }
+
+  first_is_least(batch, start, depth)
+  if end < batch.size { first_is_least(batch, end, depth) }
+}
+
+// ## Pruning
+
+// `cut` has just the nodes of `whole` that outrank `cutoff`, with the same times.
+spec fn is_cut(whole: Node, cut: Node, cutoff: Rank, depth: Int) -> Bool {
+  every path: List<FunctionId> {
+    if node_at(whole, path) is some(node)
+        and (path.is_empty() or (node.total, 1 - depth - path.size) > cutoff) {
+      has_same_times(node_at(cut, path), node)
+    } else {
+      node_at(cut, path) is none
+    }
+  }
+}
+
+spec fn are_cut(whole: [Call], cut: [Call], cutoff: Rank, depth: Int) -> Bool {
+  (every kept in cut {
+    any call in whole {
+      call.function == kept.function
+        and (call.node.total, -depth) > cutoff
+        and is_cut(call.node.value, kept.node.value, cutoff, depth + 1)
+    }
+  })
+    and every call in whole {
+      if (call.node.total, -depth) > cutoff {
+        any kept in cut { kept.function == call.function }
+      }
+    }
+}
+
+proof fn cut_by_calls(whole: Node, cut: Node, cutoff: Rank, depth: Int) {
+  require cut.own == whole.own,
+    cut.total == whole.total,
+    are_cut(whole.calls, cut.calls, cutoff, depth)
+  claim is_cut(whole, cut, cutoff, depth)
+}
+
+proof fn count_is_within_size(node: Node, depth: Int) {
+  claim every cutoff: Rank { count_above(node.calls, cutoff, depth) <= node.size }
+
+  prove every call in node.calls {
+    every cutoff: Rank {
+      count_above(call.node.calls, cutoff, depth + 1) <= call.node.size
+    }
+  } by {
+    count_is_within_size(call.node.value, depth + 1)
+  }
+}
+
+proof fn cutoff_is_exact(ranks: [Rank], at: Int) {
+  require ranks.is_sorted(), 0 <= at < ranks.size
+  claim every cutoff: Rank {
+    (ranks.count(it => it > cutoff) < ranks.size - at) == (cutoff >= ranks[at])
+  } by {
+    count_range(ranks[..at + 1], it => it > cutoff)
+    count_range(ranks[..at], it => it > cutoff)
+    count_range(ranks[at + 1..], it => it > cutoff)
+    if cutoff < ranks[at] {
+      prove ranks[at..].count(it => it > cutoff) == ranks.size - at
+    }
+  }
+}
+
+proof fn few_outrank(ranks: [Rank], at: Int) {
+  require ranks.is_sorted(), 0 <= at < ranks.size
+  claim ranks.count(it => it > ranks[at]) < ranks.size - at
+
+  count_range(ranks[..at + 1], it => it > ranks[at])
+}
