@@ -49,6 +49,15 @@ pub spec fn has_from(stack: [FunctionId], function: FunctionId, depth: Int) -> B
   0 <= depth < stack.size and stack[depth..].has(function)
 }
 
+// The time in the samples that make these calls, starting at `depth`.
+pub spec fn time_under(batch: [Sample], period: Period, path: [FunctionId], depth: Int) -> Int {
+  batch.sum(sample => if follows(sample.stack, path, depth) { sample.count * period } else { 0 })
+}
+
+pub spec fn follows(stack: [FunctionId], path: [FunctionId], depth: Int) -> Bool {
+  0 <= depth <= stack.size and path.is_prefix_of(stack[depth..])
+}
+
 // The time in the samples whose innermost function is `function`.
 pub spec fn time_ending_in(batch: [Sample], period: Period, function: FunctionId) -> Int {
   batch.sum(sample => if sample.stack.last() == function { sample.count * period } else { 0 })

@@ -1,5 +1,5 @@
 // A weighted call tree. Each node stands for one path of calls, and the root for the empty path.
-import ./samples { FunctionId, Micros, Period, Sample, time_of, time_with }
+import ./samples { FunctionId, Micros, Period, Sample, time_of, time_under, time_with }
 
 part tree_proofs
 
@@ -38,11 +38,21 @@ pub spec fn node_at(node: Node, path: [FunctionId]) -> Node? {
 
 // ## Merging
 
+// The total of the node at this path, or 0 if there's none.
+pub spec fn total_at(node: Node, path: [FunctionId]) -> Int {
+  if node_at(node, path) is some(found) { found.total } else { 0 }
+}
+
 // Returns the tree with a batch's samples merged into it.
 pub fn Node.merged(self, take batch: List<Sample>, period: Period) -> Node {
   claim result.total == @total + time_of(batch, period)
   claim every f: FunctionId {
     time_in(result.calls, f) == time_in(@calls, f) + time_with(batch, period, f, 0)
+  }
+
+  // A sample's time goes to each node along its stack, and to no others.
+  claim every path: List<FunctionId> {
+    total_at(result, path) == total_at(self, path) + time_under(batch, period, path, 0)
   }
 
   batch.sort_by(sample => sample.stack[..])
@@ -59,6 +69,10 @@ fn Node.merged_sorted(self, batch: [Sample], period: Period, depth: Size) -> Nod
     time_in(result.calls, f) == time_in(@calls, f) + time_with(batch, period, f, depth)
   }
 
+  claim every path: List<FunctionId> {
+    total_at(result, path) == total_at(self, path) + time_under(batch, period, path, depth)
+  }
+
   var own = @own, calls = List<Call>(), next_call = 0, start = 0
   while start < batch.size {
     invariant own + calls.sum(call => call.node.total)
@@ -69,6 +83,7 @@ fn Node.merged_sorted(self, batch: [Sample], period: Period, depth: Size) -> Nod
     }
 
     invariant in_order(calls) and all_precede(calls, @calls[next_call..], batch[start..], depth)
+    invariant paths_add_up(calls, @calls[..next_call], batch[..start], period, depth)
 
     function = batch[start].stack.get(depth) else {
       own += samples.weight(batch[start].count, period)
@@ -86,6 +101,7 @@ fn Node.merged_sorted(self, batch: [Sample], period: Period, depth: Size) -> Nod
       }
 
       invariant in_order(calls) and all_precede(calls, @calls[next_call..], batch[start..], depth)
+      invariant paths_add_up(calls, @calls[..next_call], batch[..start], period, depth)
 
       calls.push(@calls[next_call])
       next_call += 1
@@ -100,12 +116,16 @@ fn Node.merged_sorted(self, batch: [Sample], period: Period, depth: Size) -> Nod
     // allow(may-not-terminate): it goes no deeper than the longest stack.
     child = before.merged_sorted(batch[start..end], period, depth + 1)
     proof run_adds_up(batch, period, start, end, function, depth)
+    proof run_follows_paths(batch, period, start, end, function, depth)
     calls.push(Call { function, node: Frozen.of(child) })
     start = end
   }
 
   calls.extend(@calls[next_call..])
-  node_of(own, @folded, calls)
+  node = node_of(own, @folded, calls)
+  proof total_is_below(self)
+  proof total_is_below(node)
+  node
 }
 
 // Finds the first stack after `start` that has something else at `depth`.

@@ -67,6 +67,66 @@ proof fn run_is_sorted(batch: [Sample], start: Int, end: Int, function: Function
   if end < batch.size { first_is_least(batch, end, depth) }
 }
 
+// `total_at` as a sum over a node's calls, which a loop can build up.
+spec fn total_below(calls: [Call], path: [FunctionId]) -> Int {
+  calls.sum(call => if path.first() == call.function {
+    total_at(call.node.value, path[1..])
+  } else {
+    0
+  })
+}
+
+proof fn total_is_below(node: Node) {
+  claim every path: List<FunctionId> {
+    path.is_empty() or total_at(node, path) == total_below(node.calls, path)
+  } by {
+    if node.calls.find_where(call => path.first() == call.function) is some(at) {
+      prove total_below(node.calls[..at], path) == 0
+      prove total_below(node.calls[at + 1..], path) == 0
+    }
+  }
+}
+
+spec fn paths_add_up(
+  now: [Call],
+  was: [Call],
+  batch: [Sample],
+  period: Period,
+  depth: Int,
+) -> Bool {
+  every path: List<FunctionId> {
+    path.is_empty()
+      or total_below(now, path) == total_below(was, path) + time_under(batch, period, path, depth)
+  }
+}
+
+proof fn run_follows_paths(
+  batch: [Sample],
+  period: Period,
+  start: Int,
+  end: Int,
+  function: FunctionId,
+  depth: Size,
+) {
+  require 0 <= start <= end <= batch.size
+  require every i in start..end { batch[i].stack.get(depth) == function }
+
+  spec run = batch[start..end]
+  claim every path: List<FunctionId> {
+    path.is_empty()
+      or time_under(batch[..end], period, path, depth)
+        == time_under(batch[..start], period, path, depth)
+          + if path[0] == function { time_under(run, period, path[1..], depth + 1) } else { 0 }
+  } by {
+    if not path.is_empty() {
+      prove every sample in run {
+        samples.follows(sample.stack, path, depth)
+          == (path[0] == function and samples.follows(sample.stack, path[1..], depth + 1))
+      }
+    }
+  }
+}
+
 // ## Pruning
 
 // `cut` has just the nodes of `whole` that outrank `cutoff`, with the same times.
