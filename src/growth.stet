@@ -38,8 +38,4 @@ pub proof fn is_real(cpu_before: Int, ms_before: Int, cpu_after: Int, ms_after: 
   claim if now > was { cpu_after * ms_before > cpu_before * ms_after }
 
   prove cpu_before * 1_000 * ms_after < (was + 1) * ms_before * ms_after
-  prove now * ms_after * ms_before <= cpu_after * 1_000 * ms_before
-  prove if now > was {
-    (was + 1) * ms_before * ms_after <= now * ms_after * ms_before
-  }
 }

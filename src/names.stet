@@ -145,9 +145,7 @@ pub fn ReleaseNames.renumber(edit self, sent: [Sample], sender: SenderNames) -> 
   var renumbered = List<Sample>()
   renumbered.reserve(sent.size)
   for at, sample in sent {
-    invariant extends(self, old self)
     invariant if has_room_for(old self, sender) { has_room_for(self, sender) }
-    invariant is_cache(our_ids, self, sender)
     invariant renumbered.size == at and every done in 0..at {
       renumbered[done].count == sent[done].count
         and same_stack(renumbered[done].stack, self, sent[done].stack, sender)

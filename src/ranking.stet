@@ -89,13 +89,4 @@ proof fn start_covers(rows: [Row], limit: Size, name: Str, score: Int) {
 
   require covers(rows, limit, name, score)
   claim covers(rows[..min(limit, rows.size)], limit, name, score)
-
-  if 0 < limit < rows.size {
-    if rows[limit - 1].score >= score {
-      count_range(rows[..limit], row => row.score >= score)
-    } else {
-      count_range(rows[..limit - 1], row => row.score >= score)
-      count_range(rows[limit - 1..], row => row.score >= score)
-    }
-  }
 }

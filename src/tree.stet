@@ -56,7 +56,6 @@ pub fn Node.merged(self, take batch: List<Sample>, period: Period) -> Node {
   }
 
   batch.sort_by(sample => sample.stack[..])
-  prove is_sorted_from(batch, 0)
   @merged_sorted(batch, period, 0)
 }
 
@@ -204,7 +203,6 @@ pub fn Node.pruned(self, limit: Size) -> Node {
   @list_ranks(0, edit ranks)
   ranks.sort()
   cutoff = ranks[ranks.size - limit - 1]
-  proof few_outrank(ranks, ranks.size - limit - 1)
   proof cutoff_is_exact(ranks, ranks.size - limit - 1)
   @above(cutoff, 0)
 }
@@ -276,6 +274,7 @@ fn Node.above(self, cutoff: Rank, depth: Int) -> Node {
       every later in @calls[at..] { kept.function < later.function }
     }
 
+    // So far, a call has been kept exactly when it outranks the cutoff, and cut in the same way.
     invariant are_cut(@calls[..at], calls, cutoff, depth)
 
     if rank(call.node.value, depth) > cutoff {

@@ -62,9 +62,6 @@ proof fn run_is_sorted(batch: [Sample], start: Int, end: Int, function: Function
   require end == batch.size or batch[end].stack.get(depth) != function
   claim is_sorted_from(batch[start..end], depth + 1)
   claim every sample in batch[end..] { sample.stack.get(depth) is some(next) and function < next }
-
-  first_is_least(batch, start, depth)
-  if end < batch.size { first_is_least(batch, end, depth) }
 }
 
 // `total_at` as a sum over a node's calls, which a loop can build up.
@@ -79,11 +76,6 @@ spec fn total_below(calls: [Call], path: [FunctionId]) -> Int {
 proof fn total_is_below(node: Node) {
   claim every path: List<FunctionId> {
     path.is_empty() or total_at(node, path) == total_below(node.calls, path)
-  } by {
-    if node.calls.find_where(call => path.first() == call.function) is some(at) {
-      prove total_below(node.calls[..at], path) == 0
-      prove total_below(node.calls[at + 1..], path) == 0
-    }
   }
 }
 
@@ -117,13 +109,6 @@ proof fn run_follows_paths(
       or time_under(batch[..end], period, path, depth)
         == time_under(batch[..start], period, path, depth)
           + if path[0] == function { time_under(run, period, path[1..], depth + 1) } else { 0 }
-  } by {
-    if not path.is_empty() {
-      prove every sample in run {
-        samples.follows(sample.stack, path, depth)
-          == (path[0] == function and samples.follows(sample.stack, path[1..], depth + 1))
-      }
-    }
   }
 }
 
@@ -180,18 +165,9 @@ proof fn cutoff_is_exact(ranks: [Rank], at: Int) {
   claim every cutoff: Rank {
     (ranks.count(it => it > cutoff) < ranks.size - at) == (cutoff >= ranks[at])
   } by {
-    count_range(ranks[..at + 1], it => it > cutoff)
-    count_range(ranks[..at], it => it > cutoff)
     count_range(ranks[at + 1..], it => it > cutoff)
     if cutoff < ranks[at] {
       prove ranks[at..].count(it => it > cutoff) == ranks.size - at
     }
   }
-}
-
-proof fn few_outrank(ranks: [Rank], at: Int) {
-  require ranks.is_sorted(), 0 <= at < ranks.size
-  claim ranks.count(it => it > ranks[at]) < ranks.size - at
-
-  count_range(ranks[..at + 1], it => it > ranks[at])
 }
