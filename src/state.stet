@@ -51,7 +51,7 @@ pub fn State.memory_needed(self, batch: Batch, sender: SenderNames) -> Int {
 
 // A release's first batch creates it.
 pub fn State.merge(edit self, batch: Batch, sender: SenderNames) {
-  spec was = (old self).release_or_new(batch.release)
+  spec was = (old @releases).get(batch.release) else Release()
 
   // **Whole batches.** A batch counts in full or not at all, and only toward its own release.
   claim if fails { identical(self, old self) }
@@ -73,13 +73,11 @@ pub fn State.merge(edit self, batch: Batch, sender: SenderNames) {
     fail Rejection.too_many_releases
   }
 
-  var merged = @release_or_new(batch.release)
+  // This copy shares its names and its tree's nodes with the original.
+  var merged = @releases.get(batch.release) else Release()
   merged.merge(batch, sender, @max_nodes)
   @releases.put(batch.release, merged)
 }
-
-// The copy shares its names and its tree's nodes with the original.
-fn State.release_or_new(self, name: Str) -> Release { @releases.get(name) else Release() }
 
 pub fn State.drop_release(edit self, name: Str) {
   claim fails == not (old @releases).has(name)
