@@ -216,6 +216,19 @@ test "a function that's called a little from many places is still hottest after 
   })
 }
 
+test "a branch that turns hot after the tree has filled is shown, with its caller" with scenarios {
+  with_server(() => {
+    name_functions("a", "a b c d retry spin")
+    _ = send("a", "BATCH v1 1 10 4\n100 0\n100 1\n100 2\n100 3\n")
+
+    // Each batch has enough stray calls to cause a pruning, and less of spin than any old node has.
+    _ = send("a", "BATCH v1 1 10 2\n90 4 5\n1 0 1 2 3 0\n".repeat(50))
+    expect send("r", "TOP v1 own 1\n") == "OK 1 4950 510\n4500 4500 spin\n"
+    expect send("r", "CALLERS v1 1 spin\n").ends_with(" retry\n")
+    expect send("r", "TREE v1 2\n").contains(" spin\n")
+  })
+}
+
 // ## Trees
 
 test "a tree is shown heaviest first, and what doesn't fit is shown folded" with scenarios {
