@@ -239,3 +239,63 @@ test "each row of a TREE is its own time plus the rows just below it" (batches: 
     expect total == own + below.sum(next => if next[0] == depth + 1 { next[2] } else { 0 })
   }
 }
+
+// ## What pruning may lose
+
+// A program does the same few things for a while, along with some that are seen only in passing.
+type Weight = Int where 1 <= it <= 1_000
+type Batchful = Int where 1 <= it <= 30
+data Habit { outer: Function, inner: Function?, count: Weight }
+data Phase { habits: List<Habit>, strays: Few, batches: Batchful }
+
+// The total of each of a TREE's rows, by its path.
+fn totals_shown(collected: State) -> Map<List<Text>, Int> {
+  var totals = Map<List<Text>, Int>(), path = List<Text>()
+  for line in ask(collected, "TREE v1 1000")[1..] {
+    [depth, _, total, name] = line.split(' ').list() else panic("not a row")
+    path.truncate(depth.to_int() else panic("not a number"))
+    path.push(name)
+    totals[path] = total.to_int() else panic("not a number")
+  }
+
+  totals
+}
+
+// This says nothing about which nodes a pruning picks, only how much they may all lose together.
+test "no branch is missing more than a tiny share, whenever it was sampled" (phases: List<Phase>) {
+  max_nodes = each(8, 20)
+  var collected = State(max_nodes), sender = SenderNames()
+  for function in Function.all { sender.push(function.name) }
+  for stray in 0..100 { sender.push("stray{stray}") }
+
+  var sent = Map<List<Text>, Int>(), strays = 0
+  for phase in phases {
+    for _ in 0..phase.batches {
+      var seen = phase.habits.map(habit => {
+        var stack: List<u32> = [u32(Int(habit.outer))]
+        if habit.inner is some(inner) { stack.push(u32(Int(inner))) }
+        Sample { count: habit.count, stack }
+      })
+
+      for _ in 0..phase.strays {
+        seen.push(Sample { count: 1, stack: [u32(Function.all.size + strays % 100)] })
+        strays += 1
+      }
+
+      for sample in seen {
+        var path = List<Text>()
+        for id in sample.stack {
+          path.push(sender.names[id])
+          sent.get_or_insert(path, 0) += sample.count
+        }
+      }
+
+      collected.merge(Batch { release: "v1", period: 1, window: 1, samples: seen }, sender)
+    }
+
+    // The totals of an unpruned tree, shared among a quarter of the nodes that are allowed.
+    tiny = sent.values().sum() / (max_nodes / 4 + 1)
+    shown = totals_shown(collected)
+    for path, time in sent { expect time - tiny <= (shown.get(path) else 0) <= time }
+  }
+}
