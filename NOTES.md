@@ -12,11 +12,13 @@
 4. Watching a release for longer doesn't make its code look more expensive.
 5. Pruning loses no time, and never makes a function look cheaper or dearer.
 6. A batch counts in full or not at all, whatever other senders are doing.
+7. Only tiny branches are folded. One that turns hot gets into the tree, however long its release has run.
 
 ## Other rules
 - Functions with the same name are the same function, even if one sender gives them two numbers.
 - CALLERS gives a recursive function's time to the caller of its outermost call, so a function is never listed as its own caller.
-- A tree that's over `--max-nodes` after a batch is pruned to at most half that. The heaviest nodes stay, and among equals the shallowest. Nodes that still tie are folded together.
+- A tree that's over `--max-nodes` after a batch is pruned to at most three quarters of that. Up to half are the heaviest nodes, and among equals the shallowest. Up to a quarter are those with the most credit. Nodes that still tie are folded together.
+- A node's credit is its time, less a toll at each pruning, and never below 0. The toll is the credit of the first node that doesn't fit in that quarter.
 - Folded time is never unfolded. If a pruned branch is sampled again, its new node holds only the new time.
 - TREE's `limit` counts functions' nodes, and not `<folded>` rows. What it leaves out is shown as folded, in that reply only.
 - Rows that tie are in order of name, as are releases. TOP leaves out a function whose measure is 0.

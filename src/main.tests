@@ -224,8 +224,9 @@ test "a branch that turns hot after the tree has filled is shown, with its calle
     // Each batch has enough stray calls to cause a pruning, and less of spin than any old node has.
     _ = send("a", "BATCH v1 1 10 2\n90 4 5\n1 0 1 2 3 0\n".repeat(50))
     expect send("r", "TOP v1 own 1\n") == "OK 1 4950 510\n4500 4500 spin\n"
-    expect send("r", "CALLERS v1 1 spin\n").ends_with(" retry\n")
-    expect send("r", "TREE v1 2\n").contains(" spin\n")
+    expect send("r", "CALLERS v1 9 spin\n") == "OK 2 4500\n4410 retry\n90 <folded>\n"
+    expect send("r", "TREE v1 2\n")
+      == "OK 3 4950 510\n0 0 4410 retry\n1 4410 4410 spin\n0 540 540 <folded>\n"
   })
 }
 

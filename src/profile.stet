@@ -99,15 +99,20 @@ fn charge(edit costs: List<Cost>, stack: [FunctionId], weight: Micros) {
 // A function that was never sampled costs nothing.
 fn cost_in(costs: [Cost], function: FunctionId) -> Cost { costs.get(function) else Cost {} }
 
-// Prunes the tree if it has too many nodes. It goes down to half, so that this is seldom needed.
+// Prunes the tree if it has too many nodes. It keeps up to half that many for their weight, and up
+// to a quarter for their credit, so that this is seldom needed.
 pub fn Profile.prune(edit self, max_nodes: Size) {
   // **Pruning.** It loses no time, and changes no function's cost.
   claim @root.total == old @root.total and @costs == old @costs and @observed_ms == old @observed_ms
   claim @root.size <= max_nodes
   claim if old @root.size <= max_nodes { identical(self, old self) }
-  claim if old @root.size > max_nodes { tree.keeps_heaviest(old @root, @root, max_nodes / 2) }
+  claim if old @root.size > max_nodes {
+    tree.keeps_heaviest(old @root, @root, max_nodes / 2, (old @root).toll(max_nodes / 4))
+  }
 
-  if @root.size > max_nodes { @root = @root.pruned(max_nodes / 2) }
+  if @root.size > max_nodes {
+    @root = @root.pruned(max_nodes / 2, @root.toll(max_nodes / 4))
+  }
 }
 
 // `folded` is the function's time in branches that were pruned, whose callers are no longer known.

@@ -68,7 +68,7 @@ fn report(summary: Str, rows: [(Int, Str, Text)], limit: Size) -> List<Text> {
 }
 
 // The model's tree is a flat list, with one of these for each node.
-data Branch { path: List<Function>, own: Int, total: Int }
+data Branch { path: List<Function>, own: Int, total: Int, credit: Int = 0 }
 
 // Keeps each node that fits in `limit` along with its equals and betters.
 fn heaviest(branches: [Branch], limit: Size) -> List<Branch> {
@@ -79,6 +79,14 @@ fn heaviest(branches: [Branch], limit: Size) -> List<Branch> {
     )
     rivals <= limit
   })
+}
+
+// Keeps the heaviest nodes and those with the most credit, and charges them all a toll.
+fn after_pruning(branches: [Branch], max_nodes: Size) -> List<Branch> {
+  heavy = heaviest(branches, max_nodes / 2)
+  toll = branches.map(it => it.credit).sorted().reversed()[max_nodes / 4]
+  kept = branches.filter(it => heavy.has(it) or it.credit > toll)
+  kept.map(it => Branch { ..it, credit: max(it.credit - toll, 0) })
 }
 
 fn branches_of(batches: [Sent], max_nodes: Size) -> List<Branch> {
@@ -93,11 +101,12 @@ fn branches_of(batches: [Sent], max_nodes: Size) -> List<Branch> {
         }
 
         branches[at].total += seen.count * sent.period
+        branches[at].credit += seen.count * sent.period
         if depth == stack.size { branches[at].own += seen.count * sent.period }
       }
     }
 
-    if branches.size > max_nodes { branches = heaviest(branches, max_nodes / 2) }
+    if branches.size > max_nodes { branches = after_pruning(branches, max_nodes) }
   }
 
   branches

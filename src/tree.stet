@@ -10,7 +10,8 @@ pub type Node {
   pub readonly own: Micros = 0,     // The time in stacks that end here.
   pub readonly folded: Micros = 0,  // The total of one child that stands for all the pruned ones.
   pub readonly total: Micros = 0,
-  pub readonly size: Size = 0,  // How many nodes are below this one.
+  pub readonly paid: Micros = 0,  // The part of its total that has gone on tolls. See `credit`.
+  pub readonly size: Size = 0,    // How many nodes are below this one.
   pub readonly calls: List<Call> = [],
 }
   // **Totals.** A node's total is its own weight plus its children's.
@@ -18,6 +19,12 @@ pub type Node {
   claim @size == @calls.sum(call => 1 + call.node.size)
   // A path has one node, and merging can walk a node's calls in step with the sorted stacks.
   claim in_order(@calls)
+  // A node has as much credit as any child, so it's spared whenever one of them is.
+  claim @paid <= @total and have_at_most(@calls, @total - @paid)
+
+spec fn have_at_most(calls: [Call], credit: Int) -> Bool {
+  every call in calls { call.node.total - call.node.paid <= credit }
+}
 
 pub spec fn in_order(calls: [Call]) -> Bool {
   every later in 0..calls.size {
@@ -29,7 +36,9 @@ pub fn Node.new() -> Node { Node {} }
 
 // The node that these calls lead to.
 pub spec fn node_at(node: Node, path: [FunctionId]) -> Node? {
-  claim if result is some(found) { found.total <= node.total }
+  claim if result is some(found) {
+    found.total <= node.total and found.credit() <= node.credit()
+  }
 
   first = path.first() else return node
   call = try node.calls.first_where(call => call.function == first)
@@ -63,7 +72,7 @@ pub fn Node.merged(self, take batch: List<Sample>, period: Period) -> Node {
 // once for the whole batch. To edit it once for each stack would copy its children every time.
 fn Node.merged_sorted(self, batch: [Sample], period: Period, depth: Size) -> Node {
   proved require is_sorted_from(batch, depth)
-  claim result.total == @total + time_of(batch, period)
+  claim result.total == @total + time_of(batch, period) and result.paid == @paid
   claim every f: FunctionId {
     time_in(result.calls, f) == time_in(@calls, f) + time_with(batch, period, f, depth)
   }
@@ -83,6 +92,7 @@ fn Node.merged_sorted(self, batch: [Sample], period: Period, depth: Size) -> Nod
 
     invariant in_order(calls) and all_precede(calls, @calls[next_call..], batch[start..], depth)
     invariant paths_add_up(calls, @calls[..next_call], batch[..start], period, depth)
+    invariant have_at_most(calls, @credit() + time_of(batch[..start], period))
 
     function = batch[start].stack.get(depth) else {
       own += samples.weight(batch[start].count, period)
@@ -101,6 +111,7 @@ fn Node.merged_sorted(self, batch: [Sample], period: Period, depth: Size) -> Nod
 
       invariant in_order(calls) and all_precede(calls, @calls[next_call..], batch[start..], depth)
       invariant paths_add_up(calls, @calls[..next_call], batch[..start], period, depth)
+      invariant have_at_most(calls, @credit() + time_of(batch[..start], period))
 
       calls.push(@calls[next_call])
       next_call += 1
@@ -121,7 +132,7 @@ fn Node.merged_sorted(self, batch: [Sample], period: Period, depth: Size) -> Nod
   }
 
   calls.extend(@calls[next_call..])
-  node = node_of(own, @folded, calls)
+  node = node_of(own, @folded, @paid, calls)
   proof total_is_below(self)
   proof total_is_below(node)
   node
@@ -142,11 +153,12 @@ fn end_of_run(batch: [Sample], start: Size, depth: Size) -> Size {
   end
 }
 
-fn node_of(own: Micros, folded: Micros, take calls: List<Call>) -> Node {
-  proved require in_order(calls)
+fn node_of(own: Micros, folded: Micros, paid: Micros, take calls: List<Call>) -> Node {
+  spec credit = own + folded + (old calls).sum(call => call.node.total) - paid
+  proved require in_order(calls), credit >= 0, have_at_most(calls, credit)
 
   total = own + folded + calls.sum(call => call.node.total)
-  Node { own, folded, total, size: calls.sum(call => 1 + call.node.size), calls }
+  Node { own, folded, total, paid, size: calls.sum(call => 1 + call.node.size), calls }
 }
 
 // ## Callers
@@ -189,13 +201,57 @@ type Rank = (Int, Int)
 
 fn rank(node: Node, depth: Int) -> Rank { (node.total, -depth) }
 
-// Returns the tree with at most `limit` of its highest-ranking nodes. Nodes that tie are kept or
-// folded together, so the result doesn't depend on how the functions happen to be numbered.
-pub fn Node.pruned(self, limit: Size) -> Node {
+// Rank alone would shut out new branches. An old node has had the whole release to gain its total,
+// and a new one only the time since the last pruning. So each pruning also charges every node the
+// same toll, and spares those that can more than pay it. Old nodes that gain little run out of
+// credit, and no branch loses more than all of the tolls together. This is Misra and Gries's way of
+// finding the frequent items in a stream.
+pub fn Node.credit(self) -> Micros { @total - @paid }
+
+// The lowest toll that spares at most `limit` nodes.
+pub fn Node.toll(self, limit: Size) -> Micros {
+  claim count_spared(@calls, result) <= limit
+  claim result == 0 or count_spared(@calls, result - 1) > limit
+
+  var credits = List<Micros>()
+  @list_credits(edit credits)
+  if credits.size <= limit { return 0 }
+  credits.sort()
+  credits[credits.size - limit - 1]
+}
+
+// How many nodes in these branches have more credit than `toll`.
+pub spec fn count_spared(calls: [Call], toll: Int) -> Int {
+  claim result >= 0
+
+  calls.sum(call => Int(call.node.credit() > toll) + count_spared(call.node.calls, toll))
+}
+
+fn Node.list_credits(self, edit credits: List<Micros>) {
+  claim every toll: Int {
+    credits.count(it => it > toll)
+      == (old credits).count(it => it > toll) + count_spared(@calls, toll)
+  }
+
+  for at, call in @calls {
+    invariant every toll: Int {
+      credits.count(it => it > toll)
+        == (old credits).count(it => it > toll) + count_spared(@calls[..at], toll)
+    }
+
+    credits.push(call.node.credit())
+    call.node.list_credits(edit credits)
+  }
+}
+
+// Returns the tree with at most `limit` of its highest-ranking nodes, and those that `toll` spares,
+// which by default is none. Nodes that tie are kept or folded together, so the result doesn't
+// depend on how the functions happen to be numbered.
+pub fn Node.pruned(self, limit: Size, toll: Micros = samples.max_micros) -> Node {
   claim result.total == @total and result.own == @own
-  claim result.size <= limit
+  claim result.size <= limit + count_spared(@calls, toll)
   claim every f: FunctionId { time_in(result.calls, f) <= time_in(@calls, f) }
-  claim keeps_heaviest(self, result, limit)
+  claim keeps_heaviest(self, result, limit, toll)
 
   proof count_is_within_size(self, 0)
   if @size <= limit { return self }
@@ -204,14 +260,17 @@ pub fn Node.pruned(self, limit: Size) -> Node {
   ranks.sort()
   cutoff = ranks[ranks.size - limit - 1]
   proof cutoff_is_exact(ranks, ranks.size - limit - 1)
-  @above(cutoff, 0)
+  @above(cutoff, toll, 0)
 }
 
-// A node is kept, with the same times, exactly when it fits along with its equals and betters.
-pub spec fn keeps_heaviest(whole: Node, kept: Node, limit: Int) -> Bool {
+// A node is kept, with the same times, exactly when it fits along with its equals and betters, or
+// has more credit than the toll.
+pub spec fn keeps_heaviest(whole: Node, kept: Node, limit: Int, toll: Int) -> Bool {
   every path: List<FunctionId> {
     if node_at(whole, path) is some(node)
-        and (path.is_empty() or rivals(whole, node.total, path.size) <= limit) {
+        and (path.is_empty()
+          or rivals(whole, node.total, path.size) <= limit
+          or node.credit() > toll) {
       has_same_times(node_at(kept, path), node)
     } else {
       node_at(kept, path) is none
@@ -256,36 +315,39 @@ fn Node.list_ranks(self, depth: Int, edit ranks: List<Rank>) {
   }
 }
 
-// Returns the tree with every branch that doesn't outrank `cutoff` folded into its parent's
-// `folded`.
-fn Node.above(self, cutoff: Rank, depth: Int) -> Node {
+// Returns the tree with every branch that neither outranks `cutoff` nor is spared by `toll` folded
+// into its parent's `folded`. The rest pay as much of the toll as they can.
+fn Node.above(self, cutoff: Rank, toll: Micros, depth: Int) -> Node {
   claim result.total == @total and result.own == @own
-  claim result.size <= count_above(@calls, cutoff, depth)
+  claim result.credit() == max(@credit() - toll, 0)
+  claim result.size <= count_above(@calls, cutoff, depth) + count_spared(@calls, toll)
   claim every f: FunctionId { time_in(result.calls, f) <= time_in(@calls, f) }
-  claim is_cut(self, result, cutoff, depth)
+  claim is_cut(self, result, cutoff, toll, depth)
 
   var calls = List<Call>(), folded = @folded
   for at, call in @calls {
     invariant folded + calls.sum(kept => kept.node.total)
       == @folded + @calls[..at].sum(done => done.node.total)
-    invariant calls.sum(kept => 1 + kept.node.size) <= count_above(@calls[..at], cutoff, depth)
+    invariant calls.sum(kept => 1 + kept.node.size)
+      <= count_above(@calls[..at], cutoff, depth) + count_spared(@calls[..at], toll)
+    invariant have_at_most(calls, max(@credit() - toll, 0))
     invariant every f: FunctionId { time_in(calls, f) <= time_in(@calls[..at], f) }
     invariant in_order(calls) and every kept in calls {
       every later in @calls[at..] { kept.function < later.function }
     }
 
-    // So far, a call has been kept exactly when it outranks the cutoff, and cut in the same way.
-    invariant are_cut(@calls[..at], calls, cutoff, depth)
+    // So far, a call has been kept exactly when it stays, and cut in the same way.
+    invariant are_cut(@calls[..at], calls, cutoff, toll, depth)
 
-    if rank(call.node.value, depth) > cutoff {
-      child = call.node.above(cutoff, depth + 1)
+    if rank(call.node.value, depth) > cutoff or call.node.credit() > toll {
+      child = call.node.above(cutoff, toll, depth + 1)
       calls.push(Call { function: call.function, node: Frozen.of(child) })
     } else {
       folded += call.node.total
     }
   }
 
-  cut = node_of(@own, folded, calls)
-  proof cut_by_calls(self, cut, cutoff, depth)
+  cut = node_of(@own, folded, min(@paid + toll, @total), calls)
+  proof cut_by_calls(self, cut, cutoff, toll, depth)
   cut
 }

@@ -92,3 +92,15 @@ test "a node is kept, unchanged, if it and its equals and betters all fit" (stac
 
   expect root.pruned(limit).paths() == expected
 }
+
+test "a toll spares a light branch that's new, once the heavy one has run out of credit" {
+  var root = tree_of([([0], 10), ([1], 6)])
+  expect root.toll(0) == 10 and root.toll(1) == 6 and root.toll(2) == 0
+  root = root.pruned(1, root.toll(1))
+  expect root.outline() == "0=10 *=6"
+
+  root.add([([1], 6), ([2], 1)])
+  expect root.toll(1) == 4
+  expect root.pruned(1, 4).outline() == "0=10 1=6 *=7"
+  expect root.pruned(1).outline() == "0=10 *=13"
+}

@@ -114,11 +114,15 @@ proof fn run_follows_paths(
 
 // ## Pruning
 
-// `cut` has just the nodes of `whole` that outrank `cutoff`, with the same times.
-spec fn is_cut(whole: Node, cut: Node, cutoff: Rank, depth: Int) -> Bool {
+spec fn stays(node: Node, cutoff: Rank, toll: Int, depth: Int) -> Bool {
+  (node.total, -depth) > cutoff or node.credit() > toll
+}
+
+// `cut` has just the nodes of `whole` that stay, with the same times.
+spec fn is_cut(whole: Node, cut: Node, cutoff: Rank, toll: Int, depth: Int) -> Bool {
   every path: List<FunctionId> {
     if node_at(whole, path) is some(node)
-        and (path.is_empty() or (node.total, 1 - depth - path.size) > cutoff) {
+        and (path.is_empty() or stays(node, cutoff, toll, depth + path.size - 1)) {
       has_same_times(node_at(cut, path), node)
     } else {
       node_at(cut, path) is none
@@ -126,26 +130,26 @@ spec fn is_cut(whole: Node, cut: Node, cutoff: Rank, depth: Int) -> Bool {
   }
 }
 
-spec fn are_cut(whole: [Call], cut: [Call], cutoff: Rank, depth: Int) -> Bool {
+spec fn are_cut(whole: [Call], cut: [Call], cutoff: Rank, toll: Int, depth: Int) -> Bool {
   (every kept in cut {
     any call in whole {
       call.function == kept.function
-        and (call.node.total, -depth) > cutoff
-        and is_cut(call.node.value, kept.node.value, cutoff, depth + 1)
+        and stays(call.node.value, cutoff, toll, depth)
+        and is_cut(call.node.value, kept.node.value, cutoff, toll, depth + 1)
     }
   })
     and every call in whole {
-      if (call.node.total, -depth) > cutoff {
+      if stays(call.node.value, cutoff, toll, depth) {
         any kept in cut { kept.function == call.function }
       }
     }
 }
 
-proof fn cut_by_calls(whole: Node, cut: Node, cutoff: Rank, depth: Int) {
+proof fn cut_by_calls(whole: Node, cut: Node, cutoff: Rank, toll: Int, depth: Int) {
   require cut.own == whole.own,
     cut.total == whole.total,
-    are_cut(whole.calls, cut.calls, cutoff, depth)
-  claim is_cut(whole, cut, cutoff, depth)
+    are_cut(whole.calls, cut.calls, cutoff, toll, depth)
+  claim is_cut(whole, cut, cutoff, toll, depth)
 }
 
 proof fn count_is_within_size(node: Node, depth: Int) {
