@@ -1,12 +1,23 @@
 // Where one release's processor time went.
 import ./rejection { Rejection }
 import ./samples {
-  FunctionId, Micros, Period, Sample, Window, ids_are_below, time_ending_in, time_of, time_with,
+  FunctionId, Micros, Period, Sample, Window, ids_are_below, time_ending_in, time_in_frames,
+  time_of, time_under, time_with,
 }
 import ./tree { Node, TimeByCaller }
 
 // `own` is the time in the function's own code, and `total` includes all that it calls.
 pub data Cost { own: Micros = 0, total: Micros = 0 }
+
+data Sent { batch: List<Sample>, period: Period }
+
+spec fn sent_under(history: [Sent], path: [FunctionId]) -> Int {
+  history.sum(sent => time_under(sent.batch, sent.period, path, 0))
+}
+
+spec fn sent_in_frames(history: [Sent]) -> Int {
+  history.sum(sent => time_in_frames(sent.batch, sent.period, 0))
+}
 
 pub type Profile {
   pub readonly root: Node = Node(),
@@ -14,7 +25,21 @@ pub type Profile {
   // that's called a little from many places, and would differ from one release to the next.
   pub readonly costs: List<Cost> = [],
   pub readonly observed_ms: Int = 0,  // The windows of all its batches, added up.
+  // These two are only for proofs: every batch so far, and the lowest limit that it's been pruned
+  // to.
+  history: ProofOnly<List<Sent>> = proof_only([]),
+  pub readonly lowest_limit: ProofOnly<Size> = proof_only(1 << 56),
 }
+  // **Tiny branches.** The tree lacks no more of any path's time than the root has paid in tolls.
+  claim every path: List<FunctionId> {
+    tree.total_at(@root, path)
+      <= sent_under(@history, path)
+      <= tree.credit_at(@root, path) + @root.paid
+  }
+  // However many prunings there have been, that's a small share of what an unpruned tree's nodes
+  // would add up to, since over a quarter of the limit pay each toll.
+  claim @root.paid * (@lowest_limit / 4 + 1)
+    <= sent_in_frames(@history) - tree.credit_in(@root.calls)
   // However a function recurses, it never costs more than the whole program.
   claim every function: FunctionId {
     cost_in(@costs, function).own <= cost_in(@costs, function).total <= @root.total
@@ -51,9 +76,16 @@ pub fn Profile.add(edit self, take batch: List<Sample>, period: Period, window: 
     if old @costs.size <= bound and ids_are_below(batch, bound) { @costs.size <= bound }
   }
 
+  claim if succeeds {
+    @history == old @history + [Sent { batch: old batch, period }]
+  }
+
+  claim @lowest_limit == old @lowest_limit
+
   time = batch.sum(sample => i128(samples.weight(sample.count, period)))
   if time > samples.max_micros - @root.total { fail Rejection.too_much_time }
   charge_batch(edit @costs, batch, period)
+  @history = proof_only(@history + [Sent { batch, period }])
   @root = @root.merged(batch, period)
   @observed_ms += window
 }
@@ -110,8 +142,11 @@ pub fn Profile.prune(edit self, max_nodes: Size) {
     tree.keeps_heaviest(old @root, @root, max_nodes / 2, (old @root).toll(max_nodes / 4))
   }
 
+  claim @history == old @history and @lowest_limit >= min(old @lowest_limit, max_nodes)
+
   if @root.size > max_nodes {
     @root = @root.pruned(max_nodes / 2, @root.toll(max_nodes / 4))
+    @lowest_limit = proof_only(min(@lowest_limit, max_nodes))
   }
 }
 
@@ -125,4 +160,10 @@ pub fn Profile.callers(self, function: FunctionId) -> Callers {
   var known = TimeByCaller()
   @root.add_callers(function, none, edit known)
   Callers { folded: @cost(function).total - known.values().sum(), known }
+}
+
+// **Tiny branches,** in one statement: the most that TREE can lack of a path's time.
+pub proof fn only_tiny_branches_are_lost(profile: Profile, path: List<FunctionId>) {
+  spec lost = sent_under(profile.history, path) - tree.total_at(profile.root, path)
+  claim 0 <= lost <= sent_in_frames(profile.history) / (profile.lowest_limit / 4 + 1)
 }

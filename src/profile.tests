@@ -10,5 +10,5 @@ test "ten times the samples at ten times the rate cost the same" {
   var slow = Profile(), fast = Profile()
   slow.add([Sample { count: 3, stack: [0, 1] }], 10_000, 1)
   fast.add([Sample { count: 30, stack: [0, 1] }], 1_000, 1)
-  expect slow == fast
+  expect (slow.root, slow.costs, slow.observed_ms) == (fast.root, fast.costs, fast.observed_ms)
 }

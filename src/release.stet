@@ -13,7 +13,7 @@ pub type Release {
 
 pub fn Release.new() -> Release {
   claim result.profile.root.total == 0 and result.profile.observed_ms == 0
-  claim result.names.count == 0
+  claim result.names.count == 0 and result.profile.lowest_limit == 1 << 56
 
   Release {}
 }
@@ -66,6 +66,7 @@ pub fn Release.merge(edit self, batch: Batch, sender: SenderNames, max_nodes: Si
   claim if can_take(old self, batch, sender) { succeeds }
   claim if succeeds { has_counted(self, old self, batch, sender) }
   claim if succeeds { @profile.root.size <= max_nodes }
+  claim @profile.lowest_limit >= min(old @profile.lowest_limit, max_nodes)
 
   renumbered = @names.renumber(batch.samples, sender)
   proof times_match(renumbered, @names, batch, sender)

@@ -58,6 +58,11 @@ pub spec fn follows(stack: [FunctionId], path: [FunctionId], depth: Int) -> Bool
   0 <= depth <= stack.size and path.is_prefix_of(stack[depth..])
 }
 
+// The time in the samples, counted once for each frame from `depth` on.
+pub spec fn time_in_frames(batch: [Sample], period: Period, depth: Int) -> Int {
+  batch.sum(sample => sample.count * period * (sample.stack.size - depth))
+}
+
 // The time in the samples whose innermost function is `function`.
 pub spec fn time_ending_in(batch: [Sample], period: Period, function: FunctionId) -> Int {
   batch.sum(sample => if sample.stack.last() == function { sample.count * period } else { 0 })

@@ -16,10 +16,12 @@ const bytes_for_rows = 24 << 20  // To pick and write a report's rows, with the 
 pub shared port Shared = SharedState<State>
 
 pub type State { max_nodes: Size, pub readonly releases: Table<Text, Release> = Table() }
-  // Every release has been observed, so it has a rate, and its tree is within the limit.
+  // Every release has been observed, so it has a rate, and its tree is within the limit. It has
+  // never been pruned to a lower one.
   claim every name: Text {
     if @releases.get(name) is some(known) {
-      known.profile.observed_ms > 0 and known.profile.root.size <= @max_nodes
+      known.profile.observed_ms > 0
+        and known.profile.root.size <= @max_nodes <= known.profile.lowest_limit
     }
   }
 

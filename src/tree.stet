@@ -1,5 +1,7 @@
 // A weighted call tree. Each node stands for one path of calls, and the root for the empty path.
-import ./samples { FunctionId, Micros, Period, Sample, time_of, time_under, time_with }
+import ./samples {
+  FunctionId, Micros, Period, Sample, time_in_frames, time_of, time_under, time_with,
+}
 
 part tree_proofs
 
@@ -54,7 +56,7 @@ pub spec fn total_at(node: Node, path: [FunctionId]) -> Int {
 
 // Returns the tree with a batch's samples merged into it.
 pub fn Node.merged(self, take batch: List<Sample>, period: Period) -> Node {
-  claim result.total == @total + time_of(batch, period)
+  claim result.total == @total + time_of(batch, period) and result.paid == @paid
   claim every f: FunctionId {
     time_in(result.calls, f) == time_in(@calls, f) + time_with(batch, period, f, 0)
   }
@@ -63,6 +65,10 @@ pub fn Node.merged(self, take batch: List<Sample>, period: Period) -> Node {
   claim every path: List<FunctionId> {
     total_at(result, path) == total_at(self, path) + time_under(batch, period, path, 0)
   }
+
+  // It adds as much to their credit.
+  claim every path: List<FunctionId> { paid_at(result, path) == paid_at(self, path) }
+  claim credit_in(result.calls) == credit_in(@calls) + time_in_frames(batch, period, 0)
 
   batch.sort_by(sample => sample.stack[..])
   @merged_sorted(batch, period, 0)
@@ -81,6 +87,9 @@ fn Node.merged_sorted(self, batch: [Sample], period: Period, depth: Size) -> Nod
     total_at(result, path) == total_at(self, path) + time_under(batch, period, path, depth)
   }
 
+  claim every path: List<FunctionId> { paid_at(result, path) == paid_at(self, path) }
+  claim credit_in(result.calls) == credit_in(@calls) + time_in_frames(batch, period, depth)
+
   var own = @own, calls = List<Call>(), next_call = 0, start = 0
   while start < batch.size {
     invariant own + calls.sum(call => call.node.total)
@@ -93,6 +102,9 @@ fn Node.merged_sorted(self, batch: [Sample], period: Period, depth: Size) -> Nod
     invariant in_order(calls) and all_precede(calls, @calls[next_call..], batch[start..], depth)
     invariant paths_add_up(calls, @calls[..next_call], batch[..start], period, depth)
     invariant have_at_most(calls, @credit() + time_of(batch[..start], period))
+    invariant have_paid_same(calls, @calls[..next_call])
+    invariant credit_in(calls)
+      == credit_in(@calls[..next_call]) + time_in_frames(batch[..start], period, depth)
 
     function = batch[start].stack.get(depth) else {
       own += samples.weight(batch[start].count, period)
@@ -112,6 +124,9 @@ fn Node.merged_sorted(self, batch: [Sample], period: Period, depth: Size) -> Nod
       invariant in_order(calls) and all_precede(calls, @calls[next_call..], batch[start..], depth)
       invariant paths_add_up(calls, @calls[..next_call], batch[..start], period, depth)
       invariant have_at_most(calls, @credit() + time_of(batch[..start], period))
+      invariant have_paid_same(calls, @calls[..next_call])
+      invariant credit_in(calls)
+        == credit_in(@calls[..next_call]) + time_in_frames(batch[..start], period, depth)
 
       calls.push(@calls[next_call])
       next_call += 1
@@ -126,6 +141,7 @@ fn Node.merged_sorted(self, batch: [Sample], period: Period, depth: Size) -> Nod
     // allow(may-not-terminate): it goes no deeper than the longest stack.
     child = before.merged_sorted(batch[start..end], period, depth + 1)
     proof run_adds_up(batch, period, start, end, function, depth)
+    proof run_has_frames(batch, period, start, end, depth)
     proof run_follows_paths(batch, period, start, end, function, depth)
     calls.push(Call { function, node: Frozen.of(child) })
     start = end
@@ -135,6 +151,8 @@ fn Node.merged_sorted(self, batch: [Sample], period: Period, depth: Size) -> Nod
   node = node_of(own, @folded, @paid, calls)
   proof total_is_below(self)
   proof total_is_below(node)
+  proof paid_is_below(self)
+  proof paid_is_below(node)
   node
 }
 
@@ -208,6 +226,21 @@ fn rank(node: Node, depth: Int) -> Rank { (node.total, -depth) }
 // finding the frequent items in a stream.
 pub fn Node.credit(self) -> Micros { @total - @paid }
 
+pub spec fn paid_at(node: Node, path: [FunctionId]) -> Int {
+  if node_at(node, path) is some(found) { found.paid } else { 0 }
+}
+
+pub spec fn credit_at(node: Node, path: [FunctionId]) -> Int {
+  total_at(node, path) - paid_at(node, path)
+}
+
+// The credit of all the nodes in these branches.
+pub spec fn credit_in(calls: [Call]) -> Int {
+  claim result >= 0
+
+  calls.sum(call => call.node.credit() + credit_in(call.node.calls))
+}
+
 // The lowest toll that spares at most `limit` nodes.
 pub fn Node.toll(self, limit: Size) -> Micros {
   claim count_spared(@calls, result) <= limit
@@ -252,6 +285,12 @@ pub fn Node.pruned(self, limit: Size, toll: Micros = samples.max_micros) -> Node
   claim result.size <= limit + count_spared(@calls, toll)
   claim every f: FunctionId { time_in(result.calls, f) <= time_in(@calls, f) }
   claim keeps_heaviest(self, result, limit, toll)
+
+  // No path loses more credit than the toll, and every node that can pay all of it does.
+  claim @size <= limit or result.paid == min(@paid + toll, @total)
+  claim every path: List<FunctionId> { credit_at(result, path) >= credit_at(self, path) - toll }
+  claim @size <= limit
+    or credit_in(result.calls) + toll * count_spared(@calls, toll - 1) <= credit_in(@calls)
 
   proof count_is_within_size(self, 0)
   if @size <= limit { return self }
@@ -323,6 +362,7 @@ fn Node.above(self, cutoff: Rank, toll: Micros, depth: Int) -> Node {
   claim result.size <= count_above(@calls, cutoff, depth) + count_spared(@calls, toll)
   claim every f: FunctionId { time_in(result.calls, f) <= time_in(@calls, f) }
   claim is_cut(self, result, cutoff, toll, depth)
+  claim credit_in(result.calls) + toll * count_spared(@calls, toll - 1) <= credit_in(@calls)
 
   var calls = List<Call>(), folded = @folded
   for at, call in @calls {
@@ -331,6 +371,8 @@ fn Node.above(self, cutoff: Rank, toll: Micros, depth: Int) -> Node {
     invariant calls.sum(kept => 1 + kept.node.size)
       <= count_above(@calls[..at], cutoff, depth) + count_spared(@calls[..at], toll)
     invariant have_at_most(calls, max(@credit() - toll, 0))
+    invariant credit_in(calls) + toll * count_spared(@calls[..at], toll - 1)
+      <= credit_in(@calls[..at])
     invariant every f: FunctionId { time_in(calls, f) <= time_in(@calls[..at], f) }
     invariant in_order(calls) and every kept in calls {
       every later in @calls[at..] { kept.function < later.function }
@@ -343,6 +385,7 @@ fn Node.above(self, cutoff: Rank, toll: Micros, depth: Int) -> Node {
       child = call.node.above(cutoff, toll, depth + 1)
       calls.push(Call { function: call.function, node: Frozen.of(child) })
     } else {
+      proof credit_covers_toll(call.node.calls, toll)
       folded += call.node.total
     }
   }

@@ -112,6 +112,37 @@ proof fn run_follows_paths(
   }
 }
 
+proof fn run_has_frames(batch: [Sample], period: Period, start: Int, end: Int, depth: Size) {
+  require 0 <= start <= end <= batch.size
+
+  spec run = batch[start..end]
+  claim time_in_frames(batch[..end], period, depth)
+    == time_in_frames(batch[..start], period, depth)
+      + time_of(run, period)
+      + time_in_frames(run, period, depth + 1)
+}
+
+// `paid_at` as a sum over a node's calls.
+spec fn paid_below(calls: [Call], path: [FunctionId]) -> Int {
+  calls.sum(call => if path.first() == call.function {
+    paid_at(call.node.value, path[1..])
+  } else {
+    0
+  })
+}
+
+proof fn paid_is_below(node: Node) {
+  claim every path: List<FunctionId> {
+    path.is_empty() or paid_at(node, path) == paid_below(node.calls, path)
+  }
+}
+
+spec fn have_paid_same(now: [Call], was: [Call]) -> Bool {
+  every path: List<FunctionId> {
+    path.is_empty() or paid_below(now, path) == paid_below(was, path)
+  }
+}
+
 // ## Pruning
 
 spec fn stays(node: Node, cutoff: Rank, toll: Int, depth: Int) -> Bool {
@@ -123,7 +154,7 @@ spec fn is_cut(whole: Node, cut: Node, cutoff: Rank, toll: Int, depth: Int) -> B
   every path: List<FunctionId> {
     if node_at(whole, path) is some(node)
         and (path.is_empty() or stays(node, cutoff, toll, depth + path.size - 1)) {
-      has_same_times(node_at(cut, path), node)
+      has_same_times(node_at(cut, path), node) and credit_at(cut, path) >= node.credit() - toll
     } else {
       node_at(cut, path) is none
     }
@@ -147,6 +178,7 @@ spec fn are_cut(whole: [Call], cut: [Call], cutoff: Rank, toll: Int, depth: Int)
 
 proof fn cut_by_calls(whole: Node, cut: Node, cutoff: Rank, toll: Int, depth: Int) {
   require cut.own == whole.own,
+    cut.credit() >= whole.credit() - toll,
     cut.total == whole.total,
     are_cut(whole.calls, cut.calls, cutoff, toll, depth)
   claim is_cut(whole, cut, cutoff, toll, depth)
@@ -161,6 +193,15 @@ proof fn count_is_within_size(node: Node, depth: Int) {
     }
   } by {
     count_is_within_size(call.node.value, depth + 1)
+  }
+}
+
+proof fn credit_covers_toll(calls: [Call], toll: Micros) {
+  claim toll * count_spared(calls, toll - 1) <= credit_in(calls)
+
+  if calls.last() is some(last) {
+    credit_covers_toll(calls[..calls.size - 1], toll)
+    credit_covers_toll(last.node.calls, toll)
   }
 }
 
