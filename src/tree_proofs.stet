@@ -210,7 +210,6 @@ proof fn cutoff_is_exact(ranks: [Rank], at: Int) {
   claim every cutoff: Rank {
     (ranks.count(it => it > cutoff) < ranks.size - at) == (cutoff >= ranks[at])
   } by {
-    count_range(ranks[at + 1..], it => it > cutoff)
     if cutoff < ranks[at] {
       prove ranks[at..].count(it => it > cutoff) == ranks.size - at
     }
