@@ -9,6 +9,7 @@ import ./tree { Node, TimeByCaller }
 // `own` is the time in the function's own code, and `total` includes all that it calls.
 pub data Cost { own: Micros = 0, total: Micros = 0 }
 
+// One of the batches that a profile has been sent. Only proofs use this.
 data Sent { batch: List<Sample>, period: Period }
 
 spec fn sent_under(history: [Sent], path: [FunctionId]) -> Int {
@@ -25,8 +26,7 @@ pub type Profile {
   // that's called a little from many places, and would differ from one release to the next.
   pub readonly costs: List<Cost> = [],
   pub readonly observed_ms: Int = 0,  // The windows of all its batches, added up.
-  // These two are only for proofs: every batch so far, and the lowest limit that it's been pruned
-  // to.
+  // Only for proofs: every batch so far, and the lowest limit that the tree has been pruned to.
   history: ProofOnly<List<Sent>> = proof_only([]),
   pub readonly lowest_limit: ProofOnly<Size> = proof_only(1 << 56),
 }
@@ -162,7 +162,7 @@ pub fn Profile.callers(self, function: FunctionId) -> Callers {
   Callers { folded: @cost(function).total - known.values().sum(), known }
 }
 
-// **Tiny branches,** in one statement: the most that TREE can lack of a path's time.
+// **Tiny branches,** in one statement: the most that the tree can lack of a path's time.
 pub proof fn only_tiny_branches_are_lost(profile: Profile, path: List<FunctionId>) {
   spec lost = sent_under(profile.history, path) - tree.total_at(profile.root, path)
   claim 0 <= lost <= sent_in_frames(profile.history) / (profile.lowest_limit / 4 + 1)

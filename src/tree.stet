@@ -224,6 +224,8 @@ fn rank(node: Node, depth: Int) -> Rank { (node.total, -depth) }
 // same toll, and spares those that can more than pay it. Old nodes that gain little run out of
 // credit, and no branch loses more than all of the tolls together. This is Misra and Gries's way of
 // finding the frequent items in a stream.
+//
+// A node's credit is its time, less the tolls that it has paid.
 pub fn Node.credit(self) -> Micros { @total - @paid }
 
 pub spec fn paid_at(node: Node, path: [FunctionId]) -> Int {
@@ -286,7 +288,8 @@ pub fn Node.pruned(self, limit: Size, toll: Micros = samples.max_micros) -> Node
   claim every f: FunctionId { time_in(result.calls, f) <= time_in(@calls, f) }
   claim keeps_heaviest(self, result, limit, toll)
 
-  // No path loses more credit than the toll, and every node that can pay all of it does.
+  // No path loses more credit than the toll, and every node that can pay all of it does. A tree
+  // that's within the limit pays nothing.
   claim @size <= limit or result.paid == min(@paid + toll, @total)
   claim every path: List<FunctionId> { credit_at(result, path) >= credit_at(self, path) - toll }
   claim @size <= limit
