@@ -4,6 +4,9 @@
 - **Should profiles survive a restart?** The spec speaks only of memory, so nothing is saved.
 - **Who may send and read?** The spec names no accounts, so anyone who can reach the port may do everything.
 - **What is "how long each was observed"?** It's taken as the time that senders say their batches cover, added up over all senders. So a release on ten hosts doesn't look ten times as expensive as one on a single host. Nothing adjusts for how much traffic each release served.
+- **Should each connection have a quota of memory?** There's none, so senders' tables of names, or replies that aren't read, can leave too little for other people's reports. A quota would refuse large senders sooner.
+- **Should TREE show some of the nodes that tie at its limit?** It folds them all, so its reply can be a single `<folded>` row. It could show the first by name, as TOP does.
+- **Should readers be told that a release has had batches refused?** Only the sender is. Its idle and small batches may still count, which makes the release look cheaper in DIFF.
 
 ## Rules that must always hold
 1. A node's total is its own weight plus its children's, even after pruning.
@@ -26,6 +29,6 @@
 - A function can't be named `<folded>` or `<root>`, or have control characters in its name.
 - A batch that's sent twice counts twice, both its samples and its window. So does one whose reply was lost and that's sent again.
 - A release stays until it's dropped. If it's then sent another batch, it starts from nothing.
-- When memory is short, batches are refused, but reports and DROP still work. A batch is refused unless there's room for the most that it's estimated to need, and for a report after that. So a large batch, or one from a sender with many names, is refused sooner than a small one.
-- Nothing sets memory aside for connections' tables of names, or for requests that are still arriving. If those use it up, a connection that needs more is reset, and its request counts for nothing.
+- When releases have filled the memory, batches are refused, but reports and DROP still work. A batch is refused unless there's room for the most that it's estimated to need, and for a report after that. So a large batch, or one from a sender with many names, is refused sooner than a small one.
+- Nothing sets memory aside for connections' tables of names, for requests that are still arriving, or for replies that haven't been read. If those use it up, a connection that needs more is reset, even for a report, and its request counts for nothing.
 - A connection is closed after 15 minutes of silence, or if one request takes over a minute to arrive. Its table of names goes with it.

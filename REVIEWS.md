@@ -7,6 +7,7 @@ Read the code, its claims and its guards, and ran the built server. Tried odd na
 1. **A branch that turns hot late is folded for good, however large it grows.** With the default flags, send 2,500 different stacks of 20 frames, with 1,000 samples each. Then send 1,000 batches that each have 900 samples of `retry spin`, and 2,600 stray stacks of 20 frames with one sample each. The period is 10000 throughout.
    - `CALLERS v 9 spin` should give nearly all of its time to `retry`. The spec folds only tiny branches, and this one is 15% of the release, and 900 times as heavy as any that was kept.
    - TOP ranked `spin` first, with 9,000 seconds. CALLERS gave all 9,000 to `<folded>`, and the tree had no node for either function.
+   - This has been fixed. CALLERS now gives 8,991 of those seconds to `retry`.
 
 ### For the owner to decide
 README.md or NOTES.md names each of these gaps. All were seen, and could hurt a user.
