@@ -1,11 +1,7 @@
 # Notes
 
 ## Open questions
-- **Should profiles survive a restart?** The spec speaks only of memory, so nothing is saved.
-- **Who may send and read?** The spec names no accounts, so anyone who can reach the port may do everything.
-- **What is "how long each was observed"?** It's taken as the time that senders say their batches cover, added up over all senders. So a release on ten hosts doesn't look ten times as expensive as one on a single host. Nothing adjusts for how much traffic each release served.
 - **Should each connection have a quota of memory?** There's none, so senders' tables of names, or replies that aren't read, can leave too little for other people's reports. A quota would refuse large senders sooner.
-- **Should TREE show some of the nodes that tie at its limit?** It folds them all, so its reply can be a single `<folded>` row. It could show the first by name, as TOP does.
 - **Should readers be told that a release has had batches refused?** Only the sender is. Its idle and small batches may still count, which makes the release look cheaper in DIFF.
 
 ## Rules that must always hold
@@ -18,12 +14,15 @@
 7. Only tiny branches are folded. One that turns hot gets into the tree, however long its release has run.
 
 ## Other rules
+- Nothing is saved across a restart.
+- Anyone who can reach the port may send, read and DROP.
+- A release's time observed is the sum of its senders' windows. So a release on ten hosts doesn't look ten times as expensive as one on a single host. Nothing adjusts for how much traffic each release served.
 - Functions with the same name are the same function, even if one sender gives them two numbers.
 - CALLERS gives a recursive function's time to the caller of its outermost call, so a function is never listed as its own caller.
 - A tree that's over `--max-nodes` after a batch is pruned to at most three quarters of that. Up to half are the heaviest nodes, and among equals the shallowest. Up to a quarter are those with the most credit. Nodes that still tie are folded together.
 - A node's credit is its time, less a toll at each pruning, and never below 0. The toll is the credit of the first node that doesn't fit in that quarter.
 - Folded time is never unfolded. If a pruned branch is sampled again, its new node holds only the new time.
-- TREE's `limit` counts functions' nodes, and not `<folded>` rows. What it leaves out is shown as folded, in that reply only.
+- TREE's `limit` counts functions' nodes, and not `<folded>` rows. What it leaves out is shown as folded, in that reply only. It folds all the nodes that tie at the limit, so its reply can be a single `<folded>` row.
 - Rows that tie are in order of name, as are releases. TOP leaves out a function whose measure is 0.
 - DIFF rounds each rate down, and then subtracts. A function that a release never sampled costs 0 there.
 - A function can't be named `<folded>` or `<root>`, or have control characters in its name.
