@@ -1,0 +1,40 @@
+import ./samples { Sample }
+
+// ## The memory that a batch is said to need
+
+type NameSize = Int where 1 <= it <= 4_096
+
+// A name that the batch uses, and the names that come before it in the sender's table, unused.
+data Used { size: NameSize, unused: List<NameSize> }
+
+fn needed(sender: SenderNames, stacks: [List<u32>]) -> Int {
+  sent = stacks.map(stack => Sample { count: 1, stack })
+  State(100).memory_needed(Batch { release: "v1", period: 1, window: 1, samples: sent }, sender)
+}
+
+fn table_of(sizes: [NameSize]) -> SenderNames {
+  var sender = SenderNames()
+  for size in sizes { sender.push("f".repeat(size)) }
+  sender
+}
+
+test "names that a batch doesn't use add nothing to what it needs" (
+  used: List<Used>,
+  last_unused: List<NameSize>,
+) {
+  var sizes = List<NameSize>(), ids = List<u32>()
+  for name in used {
+    sizes.extend(name.unused)
+    ids.push(u32(sizes.size))
+    sizes.push(name.size)
+  }
+
+  expect needed(table_of(sizes + last_unused), ids.map(id => [id]))
+    == needed(table_of(used.map(name => name.size)), List.filled_by(used.size, id => [u32(id)]))
+}
+
+test "a name that a batch uses is paid for once, however often it's used" (size: NameSize) {
+  stacks: List<List<u32>> = each([[0]], [[1, 0]], [[1], [0, 1, 0], [0]])
+  expect needed(table_of([size, 9]), stacks) - needed(table_of([1, 9]), stacks)
+    == (size - 1) * copies_per_name
+}
