@@ -28,6 +28,6 @@
 - A function can't be named `<folded>` or `<root>`, or have control characters in its name.
 - A batch that's sent twice counts twice, both its samples and its window. So does one whose reply was lost and that's sent again.
 - A release stays until it's dropped. If it's then sent another batch, it starts from nothing.
-- When releases have filled the memory, batches are refused, but reports and DROP still work. A batch is refused unless there's room for the most that it's estimated to need, and for a report after that. So a large batch, or one from a sender with many names, is refused sooner than a small one.
+- When releases have filled the memory, batches are refused, but reports and DROP still work. A batch is refused unless there's room for the most that it's estimated to need, and for a report after that. So a large batch, or one that uses many names, is refused sooner than a small one. Names that it doesn't use add nothing to what it needs.
 - Nothing sets memory aside for connections' tables of names, for requests that are still arriving, or for replies that haven't been read. If those use it up, a connection that needs more is reset, even for a report, and its request counts for nothing.
 - A connection is closed after 15 minutes of silence, or if one request takes over a minute to arrive. Its table of names goes with it.

@@ -1,4 +1,5 @@
 // Function names. Each sender numbers them in its own way, and so does each release.
+import bitset { BitSet }
 import shared_state { Table, Visitor }
 import ./rejection { Rejection }
 import ./samples { FunctionId, Sample }
@@ -26,7 +27,7 @@ fn has_room(count: Size, bytes: Size, name: Str) -> Bool {
 }
 
 // The names that one connection has sent, in order. A name may be there more than once.
-pub type SenderNames { pub readonly names: List<FunctionName> = [], pub readonly bytes: Size = 0 }
+pub type SenderNames { pub readonly names: List<FunctionName> = [], bytes: Size = 0 }
 
 pub fn SenderNames.new() -> SenderNames { SenderNames {} }
 
@@ -34,6 +35,18 @@ pub fn SenderNames.push(edit self, take name: FunctionName) {
   if not has_room(@names.size, @bytes, name) { fail Rejection.too_many_names }
   @bytes += name.size
   @names.push(name)
+}
+
+// The size of the names that are in these samples, counting each id once.
+pub fn SenderNames.bytes_used_by(self, sent: [Sample]) -> Int {
+  var seen = BitSet(), bytes = 0
+  for sample in sent {
+    for id in sample.stack {
+      if seen.add(id) { bytes += @names[id].size }
+    }
+  }
+
+  bytes
 }
 
 // The names that have been in a release's samples.

@@ -45,10 +45,10 @@ pub fn State.release(self, name: Str) -> read Release {
 }
 
 // The memory that it may take to merge a batch, and then still answer any report. Each frame may
-// become a node, and each of the sender's names may be new to the release.
+// become a node, and each name that it uses may be new to the release.
 pub fn State.memory_needed(self, batch: Batch, sender: SenderNames) -> Int {
   nodes = @max_nodes + batch.samples.sum(sample => sample.stack.size)
-  nodes * bytes_per_node + sender.bytes * copies_per_name + bytes_for_rows
+  nodes * bytes_per_node + sender.bytes_used_by(batch.samples) * copies_per_name + bytes_for_rows
 }
 
 // A release's first batch creates it.
