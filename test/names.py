@@ -1,10 +1,38 @@
 #!/usr/bin/env python3
 # Sends large tables of names to a built server that has little memory.
+import time
+from concurrent.futures import ThreadPoolExecutor
+
 from collector import Client, running
 
 
 def table(sender, count, size):
     return [f"NAMES {count}", *(f"{sender}-{i}".rjust(size, "x") for i in range(count))]
+
+
+# Writes the whole request before it reads. A sender that doesn't fit is told so, and closed.
+def is_accepted(client, request):
+    reply = client.send(*request)
+    if reply[:1] == ["OK"]:
+        assert reply == ["OK", str(len(request) - 1)]
+        return True
+
+    assert reply[:2] == ["ERR", "out_of_memory"], reply
+    assert client.replies.readline() == ""
+    return False
+
+
+def close_all(clients):
+    for client in clients:
+        client.close()
+    time.sleep(1)
+
+
+def store_long_names():
+    client = Client()
+    assert is_accepted(client, table("long", 1_000, 4_096))
+    assert client.batch("long", [[i] for i in range(1_000)]) == ["OK", "10000", "1000"]
+    client.close()
 
 
 def small_batches_from_a_large_table():
@@ -14,5 +42,31 @@ def small_batches_from_a_large_table():
     assert sender.send("BATCH v1 10000 10000 0") == ["OK", "10000", "20000"]
 
 
+def sixty_senders():
+    store_long_names()
+    requests = [table(sender, 50_000, 100) for sender in range(60)]
+    senders, accepted = [], []
+    for request in requests:
+        senders.append(Client())
+        accepted.append(is_accepted(senders[-1], request))
+
+    assert all(accepted[:10]) and not all(accepted)
+    assert len(Client().rows("TOP long own 1000")) == 1000
+    assert senders[0].send("BATCH v1 10000 10000 1", "1 0 1") == ["OK", "10000", "10000"]
+
+    close_all(senders)
+    senders = [Client() for _ in range(10)]
+    assert all(map(is_accepted, senders, requests))
+
+    close_all(senders)
+    senders = [Client() for _ in range(60)]
+    with ThreadPoolExecutor(60) as pool:
+        assert sum(pool.map(is_accepted, senders, requests)) >= 10
+    assert len(Client().rows("TOP long own 1000")) == 1000
+
+
 with running(STET_MEMORY="128M"):
     small_batches_from_a_large_table()
+
+with running(STET_MEMORY="256M"):
+    sixty_senders()
