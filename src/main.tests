@@ -1,4 +1,5 @@
 // These tests run the real main on a simulated network and clock.
+import runtime
 import tasks
 import server/scenarios { checkpoint, close, send_sigterm, wait, write_bytes }
 import ./rejection { Rejection }
@@ -339,6 +340,33 @@ test "a full server refuses only new releases, until one is dropped" with scenar
     expect send("a", "BATCH new 1 1 0\n") == Rejection.too_many_releases.reply()
     expect before.starts_with("OK 1000\n") and send("r", "RELEASES\n") == before
     expect send("a", "BATCH v7 1 1 0\nDROP v0\nBATCH new 1 1 0\n") == "OK 0 2\nOK\nOK 0 1\n"
+  })
+}
+
+// ## Running short of memory
+
+test "a sender whose names don't fit is told so and closed, however slowly it writes"
+    with scenarios {
+  with_server(() => {
+    name_functions("a", "main")
+    expect send("a", "BATCH v1 10 1 1\n1 0\n") == "OK 10 1\n"
+    runtime.simulate_memory_shortage(true)
+    sender = each("a", "new")
+    expect send(sender, "NAMES 3\nparse\n") == ""
+    wait(each(0s, 5s, 50s))
+    reply = write_bytes(sender, "print\nread\nBATCH v1 10 1 1\n1 0\n", 1s)
+    expect reply.bytes() == Rejection.out_of_memory.reply() and reply.is_closed()
+    expect send("r", "TOP v1 own 9\nDROP v1\n") == "OK 1 10 1\n10 10 main\nOK\n"
+  })
+}
+
+test "a batch that doesn't fit leaves its sender connected, with its names" with scenarios {
+  with_server(() => {
+    name_functions("a", "main")
+    runtime.simulate_memory_shortage(true)
+    expect send("a", "BATCH v1 10 1 1\n1 0\n") == Rejection.out_of_memory.reply()
+    runtime.simulate_memory_shortage(false)
+    expect send("a", "BATCH v1 10 1 1\n1 0\n") == "OK 10 1\n"
   })
 }
 
