@@ -1,7 +1,6 @@
 # Notes
 
 ## Open questions
-- **Should each connection have a quota of memory?** There's none, so senders' tables of names, or replies that aren't read, can leave too little for other people's reports. A quota would refuse large senders sooner.
 - **Should readers be told that a release has had batches refused?** Only the sender is. Its idle and small batches may still count, which makes the release look cheaper in DIFF.
 
 ## Rules that must always hold
@@ -12,6 +11,7 @@
 5. Pruning loses no time, and never makes a function look cheaper or dearer.
 6. A batch counts in full or not at all, whatever other senders are doing.
 7. Only tiny branches are folded. One that turns hot gets into the tree, however long its release has run.
+8. However many names senders offer, each is told yes or no, and reports and DROP still work.
 
 ## Other rules
 - Nothing is saved across a restart.
@@ -28,6 +28,9 @@
 - A function can't be named `<folded>` or `<root>`, or have control characters in its name.
 - A batch that's sent twice counts twice, both its samples and its window. So does one whose reply was lost and that's sent again.
 - A release stays until it's dropped. If it's then sent another batch, it starts from nothing.
-- When releases have filled the memory, batches are refused, but reports and DROP still work. A batch is refused unless there's room for the most that it's estimated to need, and for a report after that. So a large batch, or one that uses many names, is refused sooner than a small one. Names that it doesn't use add nothing to what it needs.
-- Nothing sets memory aside for connections' tables of names, for requests that are still arriving, or for replies that haven't been read. If those use it up, a connection that needs more is reset, even for a report, and its request counts for nothing.
+- When releases and senders' names have filled the memory, batches are refused, but reports and DROP still work. A batch is refused unless there's room for the most that it's estimated to need, and for a report after that. So a large batch, or one that uses many names, is refused sooner than a small one. Names that it doesn't use add nothing to what it needs.
+- NAMES is refused unless it leaves room for any report, and for a batch of 5,000 frames that uses 128 KiB of names. That goes for a table of any size, even when it's releases that have filled the memory. Senders that already have their room keep it.
+- Names take their room as they arrive, so a NAMES that's refused in the end can get a large batch refused meanwhile.
+- A NAMES that's refused, with `out_of_memory` or `too_many_names`, is answered once all of its lines have arrived.
+- Nothing sets memory aside for batches that are still arriving, or for replies that haven't been read. If those use it up, a connection that needs more is reset, even for a report, and its request counts for nothing.
 - A connection is closed after 15 minutes of silence, or if one request takes over a minute to arrive. Its table of names goes with it.

@@ -5,6 +5,7 @@ import cli
 import net
 import tasks
 import server/listener
+import ./room { Ledger, Tables }
 import ./state { Shared }
 import ./talk
 
@@ -18,7 +19,7 @@ data Options is cli.Cli {
 // The exit code is 2 for a bad option, and 1 for any other failure.
 fn main() {
   Options { listen: address, max_nodes } = cli.read<Options>("collector")
-  with Shared = state.new(max_nodes) {
+  with Shared = state.new(max_nodes), Tables = Ledger() {
     has_listened = listener.serve(
       address.host,
       address.port,

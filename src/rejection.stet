@@ -1,7 +1,8 @@
 // Why a request was rejected. A rejected request changes nothing.
 
 // A request that can't be read ends the connection, since there's no telling where the next one
-// begins. The client gets "ERR", the case's name and the message.
+// begins. So does a name that isn't taken, since later batches would use the wrong numbers. The
+// client gets "ERR", the case's code and the message.
 pub table Rejection  | ends_connection: Bool | message: Str {
   bad_request        | true                  | "no such command, or the wrong number of arguments"
   bad_number         | true                  | "a number is malformed or out of range"
@@ -12,6 +13,7 @@ pub table Rejection  | ends_connection: Bool | message: Str {
   bad_stack          | true                  | "a stack has 1 to 1024 functions"
   too_large          | true                  | "the request is too large"
   too_many_names     | true                  | "this connection's table of names is full"
+  no_room_for_names  | true                  | "the server is short of memory"
   busy               | true                  | "the server has no room for this connection"
   no_release         | false                 | "there is no such release"
   no_function        | false                 | "that function is in none of the release's samples"
@@ -21,4 +23,8 @@ pub table Rejection  | ends_connection: Bool | message: Str {
   out_of_memory      | false                 | "the server is short of memory"
 }
 
-pub fn Rejection.reply(self) -> Text { "ERR {@name} {@message}\n" }
+fn Rejection.code(self) -> Str {
+  if self is :no_room_for_names { "out_of_memory" } else { @name }
+}
+
+pub fn Rejection.reply(self) -> Text { "ERR {@code()} {@message}\n" }

@@ -13,6 +13,11 @@ const bytes_per_node = 200       // To build a node, rank it and keep it through
 const copies_per_name = 8        // One sent, two kept, and the runtime's copies of those.
 const bytes_for_rows = 24 << 20  // To pick and write a report's rows, with the longest names.
 
+// Senders' names leave room for a batch of this size.
+const small_batch_frames = 5_000
+const small_batch_name_bytes = 128 << 10
+const bytes_of_drift = 4 << 20  // The runtime counts some freed memory as in use, for a while.
+
 pub shared port Shared = SharedState<State>
 
 pub type State { max_nodes: Size, pub readonly releases: Table<Text, Release> = Table() }
@@ -44,11 +49,19 @@ pub fn State.release(self, name: Str) -> read Release {
   @releases.get(name) else fail Rejection.no_release
 }
 
-// The memory that it may take to merge a batch, and then still answer any report. Each frame may
-// become a node, and each name that it uses may be new to the release.
+// The memory that it may take to merge a batch, and then still answer any report.
 pub fn State.memory_needed(self, batch: Batch, sender: SenderNames) -> Int {
-  nodes = @max_nodes + batch.samples.sum(sample => sample.stack.size)
-  nodes * bytes_per_node + sender.bytes_used_by(batch.samples) * copies_per_name + bytes_for_rows
+  @memory_for(batch.samples.sum(sample => sample.stack.size), sender.bytes_used_by(batch.samples))
+}
+
+// The memory that senders' names have to leave, for a small batch and any report.
+pub fn State.memory_to_keep_free(self) -> Int {
+  @memory_for(small_batch_frames, small_batch_name_bytes) + bytes_of_drift
+}
+
+// Each of a batch's frames may become a node, and each name that it uses may be new to the release.
+fn State.memory_for(self, frames: Int, name_bytes: Int) -> Int {
+  (@max_nodes + frames) * bytes_per_node + name_bytes * copies_per_name + bytes_for_rows
 }
 
 // A release's first batch creates it.

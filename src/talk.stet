@@ -2,12 +2,12 @@
 import net
 import shared_state
 import tasks
-import server/config
 import server/listener
 import ./names { SenderNames }
 import ./protocol { max_line_size }
 import ./queries
 import ./rejection { Rejection }
+import ./room { Sender }
 import ./samples { Batch, Sample }
 import ./state { Shared, State }
 
@@ -24,7 +24,7 @@ pub const options: listener.Options = listener.Options {
 }
 
 pub fn handle_connection(edit connection: listener.Connection) {
-  var sender = SenderNames()
+  var sender = Sender()
   loop {
     connection.mark_idle()  // A shutdown doesn't wait for a connection that is between requests.
     reply = respond(edit connection, edit sender) catch Rejection(reason) {
@@ -36,7 +36,7 @@ pub fn handle_connection(edit connection: listener.Connection) {
   }
 }
 
-fn respond(edit connection: listener.Connection, edit sender: SenderNames) -> Text {
+fn respond(edit connection: listener.Connection, edit sender: Sender) -> Text {
   // A request is at most one change, and none if it's rejected or cut off.
   claim shared_state.change.calls.size <= 1
   claim if fails { shared_state.change never returned _ }
@@ -59,15 +59,26 @@ fn respond(edit connection: listener.Connection, edit sender: SenderNames) -> Te
       "OK\n"
     }
     :names(lines) => {
-      for _ in 0..lines {
-        sender.push(protocol.parse_name(connection.read_line(max_line_size)))
-      }
-
-      "OK {sender.names.size}\n"
+      read_names(edit connection, lines, edit sender)
+      "OK {sender.table.names.size}\n"
     }
     :batch(release, period, window, lines) => {
-      received = read_samples(edit connection, lines, sender.names.size)
-      merge(Batch { release, period, window, samples: received }, sender)
+      received = read_samples(edit connection, lines, sender.table.names.size)
+      merge(Batch { release, period, window, samples: received }, sender.table)
+    }
+  }
+}
+
+fn read_names(edit connection: listener.Connection, lines: Int, edit sender: Sender) {
+  keep_free = shared_state.read(Shared, state => state.memory_to_keep_free())
+  for line in 1..=lines {
+    name = protocol.parse_name(connection.read_line(max_line_size))
+    sender.add(name, keep_free) catch Rejection(reason) {
+      // This ends the connection, so others can have its room at once. But closing it while the
+      // sender is still writing would reset it, and lose the reply.
+      sender = Sender()
+      for _ in line..lines { connection.skip_line() }
+      fail reason
     }
   }
 }
@@ -93,7 +104,7 @@ fn read_samples(
 // The whole batch is one change, so nobody sees its samples without its window.
 fn merge(batch: Batch, sender: SenderNames) -> Text {
   needed = shared_state.read(Shared, state => state.memory_needed(batch, sender))
-  if not config.has_memory_for_growth(needed) { fail Rejection.out_of_memory }
+  if not room.can_spare(needed) { fail Rejection.out_of_memory }
   shared_state.change(Shared, (state, _) => {
     // A change may be run again on a new draft, so this is about one run.
     claim State.merge.calls.size <= 1

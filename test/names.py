@@ -72,7 +72,8 @@ def sixty_senders():
 
 # Offers ever smaller tables, a few at a time, until not even one name fits. Returns who got in.
 def fill_with_names(size):
-    senders, count = [], min(100_000, 10_000_000 // size)
+    most = min(100_000, 10_000_000 // size)
+    senders, count = [], most
     while count > 0:
         request = [f"NAMES {count}", *["x" * size] * count]
         clients = [Client() for _ in range(rng.randint(1, 4))]
@@ -80,8 +81,7 @@ def fill_with_names(size):
             accepted = list(pool.map(lambda client: is_accepted(client, request), clients))
 
         senders += [(client, count) for client, is_in in zip(clients, accepted) if is_in]
-        if not all(accepted):
-            count //= 4
+        count = min(count * 2, most) if all(accepted) else count // 4
 
     return senders
 
@@ -130,6 +130,15 @@ def names_of_any_size():
     assert held[-1] > 0.9 * held[0], held
 
 
+# Under a high limit, the room that's kept free is a small share of it, so the count has to be close.
+def names_in_a_large_server():
+    store_long_names()
+    senders = fill_with_names(513)
+    assert len(Client().rows("TOP long own 1000")) == 1000
+    first, _ = senders[0]
+    assert first.batch("largest", [[0] * 10] * 100_000)[:2] == ["ERR", "out_of_memory"]
+
+
 with running(STET_MEMORY="128M"):
     small_batches_from_a_large_table()
 
@@ -138,3 +147,6 @@ with running(STET_MEMORY="256M"):
 
 with running(STET_MEMORY="256M"):
     names_of_any_size()
+
+with running(STET_MEMORY="1G"):
+    names_in_a_large_server()
