@@ -41,3 +41,26 @@ class Client:
     def close(self):
         self.replies.close()
         self.socket.close()
+
+
+def table(sender, count, size):
+    return [f"NAMES {count}", *(f"{sender}-{i}".rjust(size, "x") for i in range(count))]
+
+
+# Writes the whole request before it reads. A sender that doesn't fit is told so, and closed.
+def is_accepted(client, request):
+    reply = client.send(*request)
+    if reply[:1] == ["OK"]:
+        assert reply == ["OK", str(len(request) - 1)]
+        return True
+
+    assert reply[:2] == ["ERR", "out_of_memory"], reply
+    assert client.replies.readline() == ""
+    return False
+
+
+def store_long_names():
+    client = Client()
+    assert is_accepted(client, table("long", 1_000, 4_096))
+    assert client.batch("long", [[i] for i in range(1_000)]) == ["OK", "10000", "1000"]
+    client.close()

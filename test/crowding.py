@@ -1,0 +1,87 @@
+#!/usr/bin/env python3
+# Fills the built server to the brim with senders' names, of many sizes.
+import random
+import socket
+import struct
+import time
+from concurrent.futures import ThreadPoolExecutor
+
+from collector import Client, is_accepted, running, store_long_names, table
+
+rng = random.Random(1)
+
+
+# Offers ever smaller tables, a few at a time, until not even one name fits. Returns who got in.
+def fill_with_names(size):
+    most = min(100_000, 10_000_000 // size)
+    senders, count = [], most
+    while count > 0:
+        request = [f"NAMES {count}", *["x" * size] * count]
+        clients = [Client() for _ in range(rng.randint(1, 4))]
+        with ThreadPoolExecutor(len(clients)) as pool:
+            accepted = list(pool.map(lambda client: is_accepted(client, request), clients))
+
+        senders += [(client, count) for client, is_in in zip(clients, accepted) if is_in]
+        count = min(count * 2, most) if all(accepted) else count // 4
+
+    return senders
+
+
+# Ends the connection between requests or in the middle of one, politely or not.
+def leave(client):
+    client.socket.sendall(rng.choice([b"", b"HELLO\n", b"NAMES 9\nhalf", b"x" * 20_000]))
+    if rng.random() < 0.5:
+        client.socket.setsockopt(socket.SOL_SOCKET, socket.SO_LINGER, struct.pack("ii", 1, 0))
+    client.close()
+
+
+# This doesn't know how the server counts its memory, only what has to go on working.
+def names_of_any_size():
+    store_long_names()
+    reader = Client()
+    assert is_accepted(reader, table("wide", 1_000, 10))
+    stacks = [rng.sample(range(1_000), 10) for _ in range(9_900)]  # Just short of being pruned.
+    assert reader.batch("wide", stacks)[0] == "OK"
+    reports = ["TOP long own 1000", "TREE long 1000", "DIFF wide long own 1000", "TREE wide 1000"]
+    expected = [reader.rows(report) for report in reports]
+
+    # The allocator wastes the most on short names, and on those just past a power of two.
+    held = []
+    for size in [100, 1, 513, 4_096, *(rng.randint(2, 1 << bits) for bits in [6, 9, 12]), 100]:
+        senders = fill_with_names(size)
+        held.append(sum(count for _, count in senders))
+        assert [Client().rows(report) for report in reports] == expected
+        first, _ = senders[0]
+        assert first.batch("small", [[0] * 25] * 100) == ["OK", "1000", "1000"]
+
+        # Releases then take what's left, and it's still not the reports that go short.
+        for taken in range(1_000):
+            if (reply := reader.batch(f"more{taken}", stacks[:300]))[0] != "OK":
+                break
+        assert reply[:2] == ["ERR", "out_of_memory"], reply
+        assert [Client().rows(report) for report in reports] == expected
+        for release in ["small", *(f"more{i}" for i in range(taken))]:
+            assert reader.send(f"DROP {release}") == ["OK"]
+
+        for client, _ in senders:
+            leave(client)
+        time.sleep(1)
+
+    # The room came back each time. The server's own use drifts by a few megabytes.
+    assert held[-1] > 0.9 * held[0], held
+
+
+# Under a high limit, the room that's kept free is a small share of it, so the count has to be close.
+def names_in_a_large_server():
+    store_long_names()
+    senders = fill_with_names(513)
+    assert len(Client().rows("TOP long own 1000")) == 1000
+    first, _ = senders[0]
+    assert first.batch("largest", [[0] * 10] * 100_000)[:2] == ["ERR", "out_of_memory"]
+
+
+with running(STET_MEMORY="256M"):
+    names_of_any_size()
+
+with running(STET_MEMORY="1G"):
+    names_in_a_large_server()
