@@ -319,6 +319,39 @@ test "a reader never sees part of a batch" with scenarios {
   })
 }
 
+// ## Refused time
+
+test "a comparison says how much of each release was refused, until it's dropped" with scenarios {
+  with_server(() => {
+    heavy = "1000000000 0 1\n".repeat(101)
+    refusal = Rejection.too_much_time.reply()
+    expect send("a", "NAMES 2\nmain\nparse\n") == "OK 2\n"
+    expect send("a", "BATCH v1 10000 1000 1\n50 0 1\n") == "OK 500000 1000\n"
+    expect send("a", "BATCH v1 10000 1000 0\n") == "OK 500000 2000\n"
+    expect send("a", "BATCH v2 10000 1000 0\n") == "OK 0 1000\n"
+    expect send("a", "DIFF v1 v2 own 10\n") == "OK 0 250000 0\n"
+
+    expect send("a", "BATCH v2 10000000 3000 101\n{heavy}") == refusal
+    expect send("a", "DIFF v1 v2 own 10\n") == "OK 0 250000 0 refused 0 3000\n"
+    expect send("a", "DIFF v2 v1 own 10\n")
+      == "OK 1 0 250000 refused 3000 0\n250000 0 250000 parse\n"
+    expect send("a", "DIFF v1 v1 own 10\n") == "OK 0 250000 250000\n"
+    expect send("a", "RELEASES\n") == "OK 2\n500000 2000 2 v1\n0 1000 0 v2\n"
+
+    expect send("a", "BATCH v2 10000 1000 1\n60 0 1\n") == "OK 600000 2000\n"
+    expect send("a", "BATCH v2 10000000 500 101\n{heavy}") == refusal
+    expect send("a", "DIFF v1 v2 own 10\n")
+      == "OK 1 250000 300000 refused 0 3500\n50000 250000 300000 parse\n"
+    expect send("a", "DROP v2\nBATCH v2 10000 1000 0\n") == "OK\nOK 0 1000\n"
+    expect send("a", "DIFF v1 v2 own 10\n") == "OK 0 250000 0\n"
+
+    expect send("a", "BATCH v3 10000000 3000 101\n{heavy}") == refusal
+    expect send("a", "DIFF v1 v3 own 10\n") == Rejection.no_release.reply()
+    expect send("a", "BATCH v3 10000 1000 0\n") == "OK 0 1000\n"
+    expect send("a", "DIFF v1 v3 own 10\n") == "OK 0 250000 0\n"
+  })
+}
+
 // ## Dropping releases
 
 test "a dropped release starts again from nothing, and its senders carry on" with scenarios {

@@ -29,9 +29,9 @@ class Client:
         self.socket.sendall("".join(line + "\n" for line in lines).encode())
         return self.replies.readline().split()
 
-    def batch(self, release, stacks, period=10):
+    def batch(self, release, stacks, period=10, window=1000):
         lines = ["1 " + " ".join(map(str, stack)) for stack in stacks]
-        return self.send(f"BATCH {release} {period} 1000 {len(lines)}", *lines)
+        return self.send(f"BATCH {release} {period} {window} {len(lines)}", *lines)
 
     def rows(self, query):
         reply = self.send(query)

@@ -56,6 +56,17 @@ def run_out_of_memory(names, lines):
     assert sender.batch("again", small_stacks) == ["OK", "20000", "1000"]
 
 
+def refused_time_is_counted_when_full():
+    names = [f"f{i}" for i in range(1_000)]
+    client = connect(names)
+    fill(client, "r", random_stacks(5_000, names))
+    before = client.rows("TOP r0 own 10")
+    reply = client.batch("r0", random_stacks(10_000, names), window=700)
+    assert reply[:2] == ["ERR", "out_of_memory"]
+    assert client.send("DIFF r0 r0 own 10") == "OK 0 50000 50000 refused 700 700".split()
+    assert client.rows("TOP r0 own 10") == before
+
+
 # With trees just short of being pruned, TREE once had too little memory left, and was cut off.
 with running(STET_MEMORY="110M"):
     run_out_of_memory([f"f{i}" for i in range(1_000)], 9_900)
@@ -67,3 +78,6 @@ with running(STET_MEMORY="250M"):
 # The largest batch once ran out of memory partway, and got no reply.
 with running(STET_MEMORY="420M"):
     run_out_of_memory([f"f{i}" for i in range(100_000)], 100_000)
+
+with running(STET_MEMORY="128M"):
+    refused_time_is_counted_when_full()
