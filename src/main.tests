@@ -352,6 +352,82 @@ test "a comparison says how much of each release was refused, until it's dropped
   })
 }
 
+type Version = v1 | v2
+type Window = Int where 1 <= it <= 86_400_000
+type Fate = taken | too_heavy | short_of_memory | unreadable | cut_off
+type Event = batch(Version, Window, Fate) | drop(Version)
+type Events = List<Event> where it.size <= 12
+
+// Sends a batch that takes a microsecond for each millisecond, unless it's too heavy.
+fn send_fated(release: Str, window: Window, fate: Fate) {
+  name_functions("a", "main")
+  runtime.simulate_memory_shortage(fate == :short_of_memory)
+  whole = "BATCH {release} 1 {window} 1\n{window} 0\n"
+  match fate {
+    :taken => expect send("a", whole).starts_with("OK ")
+    :too_heavy => expect send(
+      "a",
+      "BATCH {release} 10000000 {window} 101\n{"1000000000 0\n".repeat(101)}",
+    ) == Rejection.too_much_time.reply()
+    :short_of_memory => expect send("a", whole) == Rejection.out_of_memory.reply()
+    :unreadable => expect send("a", whole.replace(" 0\n", " 9\n")) == Rejection.bad_id.reply()
+    :cut_off => expect send("a", whole.trim_end()) == ""
+  }
+
+  runtime.simulate_memory_shortage(false)
+  close("a")
+}
+
+data Tally { observed: Int = 0, refused: Int = 0 }
+
+test "every window that a release is sent is either observed or shown as refused" (events: Events)
+    with scenarios {
+  with_server(() => {
+    var tallies = Map<Text, Tally>()
+    for event in [Event.batch(:v1, 1, :taken), :batch(:v2, 1, :taken)][..] + events {
+      match event {
+        :drop(release) => {
+          _ = send("r", "DROP {release.name}\n")
+          tallies.swap_remove(release.name)
+        }
+        :batch(release, window, fate) => {
+          send_fated(release.name, window, fate)
+          if fate == :taken {
+            tallies.get_or_insert(release.name, Tally {}).observed += window
+          }
+
+          if fate is :too_heavy | :short_of_memory and edit tallies.get(release.name) is some(it) {
+            it.refused += window
+          }
+        }
+      }
+
+      rows = tallies
+        .map((name, it) => "{it.observed} {it.observed} 1 {name}\n")
+        .sorted_by(row => row.last_bytes(3))
+      expect send("r", "RELEASES\n") == "OK {rows.size}\n{rows.join("")}"
+      for before, a in tallies {
+        for after, b in tallies {
+          warning = if a.refused + b.refused > 0 { " refused {a.refused} {b.refused}" } else { "" }
+          expect send("r", "DIFF {before} {after} own 9\n") == "OK 0 1000 1000{warning}\n"
+        }
+      }
+    }
+  })
+}
+
+test "batches that are refused together are each counted once" with scenarios {
+  with_server(() => {
+    for i in 0..3 { name_functions("host-{i}", "main") }
+    expect send("a", "BATCH v1 1 1 0\n") == "OK 0 1\n"
+    _ = simulate(only: [], () => {
+      tasks.map_index(3, i => send("host-{i}", overflowing_batch("v1", "0") + "BATCH v1 1 1 0\n"))
+    })
+
+    expect send("r", "DIFF v1 v1 own 9\nRELEASES\n") == "OK 0 0 0 refused 15 15\nOK 1\n0 4 0 v1\n"
+  })
+}
+
 // ## Dropping releases
 
 test "a dropped release starts again from nothing, and its senders carry on" with scenarios {

@@ -46,7 +46,9 @@ def largest_requests():
     assert other.send("NAMES 2", NAMES[0], "new") == ["OK", "2"]
     assert other.batch("v2", [[0], [1]])[:2] == ["ERR", "too_many_functions"]
     assert other.batch("v2", [[0]]) == ["OK", "1000010", "2000"]
+    assert other.send("DIFF v2 v2 own 1") == "OK 0 500005 500005 refused 1000 1000".split()
     assert other.batch("v2", [[0] * 1000] * 1000 + [[0]])[:2] == ["ERR", "too_large"]
+    assert client.send("DIFF v2 v2 own 1")[-3:] == ["refused", "1000", "1000"]
 
     # One that has room for just one more name doesn't keep the first of two.
     assert client.batch("v3", [range(1, 10), *every_name[1:20_000]]) == ["OK", "200000", "1000"]
