@@ -1,7 +1,7 @@
 # Notes
 
 ## Open questions
-- **Should readers be told that a release has had batches refused?** Only the sender is. Its idle and small batches may still count, which makes the release look cheaper in DIFF.
+None.
 
 ## Rules that must always hold
 1. A node's total is its own weight plus its children's, even after pruning.
@@ -12,6 +12,8 @@
 6. A batch counts in full or not at all, whatever other senders are doing.
 7. Only tiny branches are folded. One that turns hot gets into the tree, however long its release has run.
 8. However many names senders offer, each is told yes or no, and reports and DROP still work.
+9. Once a release exists, every batch that it's refused for want of room shows in DIFF.
+10. A refused batch adds no sample, no name and no time observed.
 
 ## Other rules
 - Nothing is saved across a restart.
@@ -27,6 +29,8 @@
 - DIFF rounds each rate down, and then subtracts. A function that a release never sampled costs 0 there.
 - A function can't be named `<folded>` or `<root>`, or have control characters in its name.
 - A batch that's sent twice counts twice, both its samples and its window. So does one whose reply was lost and that's sent again.
+- A refused batch's window stays in its release's refused time even if the batch is sent again and taken. One that's refused twice counts twice.
+- A sender that's refused its names or its connection sends no batch, so it adds no refused time.
 - A release stays until it's dropped. If it's then sent another batch, it starts from nothing.
 - When releases and senders' names have filled the memory, batches are refused, but reports and DROP still work. A batch is refused unless there's room for the most that it's estimated to need, and for a report after that. So a large batch, or one that uses many names, is refused sooner than a small one. Names that it doesn't use add nothing to what it needs.
 - NAMES is refused unless it leaves room for any report, and for a batch of 5,000 frames that uses 128 KiB of names. That goes for a table of any size, even when it's releases that have filled the memory. Senders that already have their room keep it.

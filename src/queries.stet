@@ -14,8 +14,10 @@ pub fn run(state: State, query: Query) -> Text {
     :top(name, measure, limit) => top(state.release(name), measure, limit)
     :tree(name, limit) => outline(state.release(name), limit)
     :callers(name, limit, function) => callers(state.release(name), function, limit)
-    :diff(before, after, measure, limit) =>
-      diff(state.release(before), state.release(after), measure, limit)
+    :diff(before, after, measure, limit) => {
+      warning = refused_times(state.refused_ms(before), state.refused_ms(after))
+      diff(state.release(before), state.release(after), measure, limit, warning)
+    }
   }
 }
 
@@ -71,18 +73,23 @@ fn callers(release: Release, name: Str, limit: Size) -> Text {
   listing(ranking.finish(), [release.profile.cost(function).total])
 }
 
-fn diff(before: Release, after: Release, measure: Measure, limit: Size) -> Text {
+fn diff(before: Release, after: Release, measure: Measure, limit: Size, warning: Str) -> Text {
   proved require before.profile.observed_ms > 0 and after.profile.observed_ms > 0
 
   rows = hotspots.grown(before, after, measure, limit)
-  listing(rows, [hotspots.overall_rate(before), hotspots.overall_rate(after)])
+  listing(rows, [hotspots.overall_rate(before), hotspots.overall_rate(after)], warning)
+}
+
+// A release that's missing its busy batches looks cheaper than it is, so DIFF has to say so.
+fn refused_times(before_ms: Int, after_ms: Int) -> Text {
+  if before_ms == 0 and after_ms == 0 { "" } else { " refused {before_ms} {after_ms}" }
 }
 
 // The first line says how many rows follow. A name comes last in its row, since it may have spaces.
-fn listing(rows: [Row], summary: [i128]) -> Text {
+fn listing(rows: [Row], summary: [i128], warning: Str = "") -> Text {
   var reply = "OK {rows.size}"
   for number in summary { reply.add(" {number}") }
-  reply.add("\n")
+  reply.add("{warning}\n")
   for row in rows {
     for number in row.numbers { reply.add("{number} ") }
     reply.add("{row.name}\n")

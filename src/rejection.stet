@@ -1,4 +1,4 @@
-// Why a request was rejected. A rejected request changes nothing.
+// Why a request was rejected. It changes nothing, apart from a release's refused time.
 
 // A request that can't be read ends the connection, since there's no telling where the next one
 // begins. So does a name that isn't taken, since later batches would use the wrong numbers. The

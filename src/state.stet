@@ -20,7 +20,14 @@ const bytes_of_drift = 4 << 20  // The runtime counts some freed memory as in us
 
 pub shared port Shared = SharedState<State>
 
-pub type State { max_nodes: Size, pub readonly releases: Table<Text, Release> = Table() }
+pub type State {
+  max_nodes: Size,
+  pub readonly releases: Table<Text, Release> = Table(),
+  // The windows of each release's refused batches, added up. This has to be counted when memory is
+  // full, so its row is made along with the release, and editing it doesn't copy the release.
+  refused: Table<Text, Int> = Table(),
+}
+  claim every name: Text { @refused.has(name) == @releases.has(name) }
   // Every release has been observed, so it has a rate, and its tree is within the limit. It has
   // never been pruned to a lower one.
   claim every name: Text {
@@ -39,6 +46,7 @@ pub fn State.new(max_nodes: Size) -> State {
 
 fn State.visit_tables(edit self, edit visitor: Visitor) {
   @releases.visit_with_rows(edit visitor, Release.visit_tables)
+  @refused.visit(edit visitor)
 }
 
 pub fn new(max_nodes: Size) -> SharedState<State> {
@@ -47,6 +55,13 @@ pub fn new(max_nodes: Size) -> SharedState<State> {
 
 pub fn State.release(self, name: Str) -> read Release {
   @releases.get(name) else fail Rejection.no_release
+}
+
+// Nothing is kept for a release that doesn't exist.
+pub fn State.refused_ms(self, name: Str) -> Int {
+  claim @releases.has(name) or result == 0
+
+  @refused.get(name) else 0
 }
 
 // The memory that it may take to merge a batch, and then still answer any report.
@@ -64,6 +79,44 @@ fn State.memory_for(self, frames: Int, name_bytes: Int) -> Int {
   (@max_nodes + frames) * bytes_per_node + name_bytes * copies_per_name + bytes_for_rows
 }
 
+// Merges the batch, or else returns why it's refused.
+pub fn State.offer(edit self, batch: Batch, sender: SenderNames, has_memory: Bool) -> Rejection? {
+  spec was = (old @releases).get(batch.release) else Release()
+  spec existed = (old @releases).has(batch.release)
+
+  // **Refused time.** A release either gains all of a batch, or is known to be missing its window.
+  claim succeeds
+  claim if result is none {
+    @releases.get(batch.release) is some(now) and release.has_counted(now, was, batch, sender)
+  } else {
+    identical(@releases, old @releases)
+  }
+
+  claim @refused_ms(batch.release)
+    == (old self).refused_ms(batch.release)
+      + if existed and result is not none { batch.window } else { 0 }
+  claim only_changes(self, old self, batch.release)
+
+  // It's refused only for want of room.
+  claim if has_memory {
+    if (existed or (old @releases).size() < max_releases) and release.can_take(was, batch, sender) {
+      result is none
+    }
+  } else {
+    result == :out_of_memory
+  }
+
+  {
+    if not has_memory { fail Rejection.out_of_memory }
+    @merge(batch, sender)
+  } catch Rejection(reason) {
+    if edit @refused.get_to_edit(batch.release) is some(ms) { ms += batch.window }
+    return reason
+  }
+
+  none
+}
+
 // A release's first batch creates it.
 pub fn State.merge(edit self, batch: Batch, sender: SenderNames) {
   spec was = (old @releases).get(batch.release) else Release()
@@ -75,6 +128,7 @@ pub fn State.merge(edit self, batch: Batch, sender: SenderNames) {
   }
 
   claim only_changes(self, old self, batch.release)
+  claim @refused_ms(batch.release) == (old self).refused_ms(batch.release)
 
   // It's refused only for want of room.
   spec has_place = (old @releases).has(batch.release) or (old @releases).size() < max_releases
@@ -92,6 +146,7 @@ pub fn State.merge(edit self, batch: Batch, sender: SenderNames) {
   var merged = @releases.get(batch.release) else Release()
   merged.merge(batch, sender, @max_nodes)
   @releases.put(batch.release, merged)
+  if not @refused.has(batch.release) { @refused.put(batch.release, 0) }
 }
 
 pub fn State.drop_release(edit self, name: Str) {
@@ -101,11 +156,14 @@ pub fn State.drop_release(edit self, name: Str) {
 
   if not @releases.has(name) { fail Rejection.no_release }
   @releases.remove(name)
+  @refused.remove(name)
 }
 
 // No other release has been added, removed or changed in any way.
 spec fn only_changes(now: State, was: State, name: Str) -> Bool {
   now.max_nodes == was.max_nodes and every other: Text {
-    other == name or identical(now.releases.get(other), was.releases.get(other))
+    other == name
+      or (identical(now.releases.get(other), was.releases.get(other))
+        and now.refused.get(other) == was.refused.get(other))
   }
 }

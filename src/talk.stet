@@ -37,20 +37,24 @@ pub fn handle_connection(edit connection: listener.Connection) {
 }
 
 fn respond(edit connection: listener.Connection, edit sender: Sender) -> Text {
-  // A request is at most one change, and none if it's rejected or cut off.
+  // A request is at most one change, and none if it fails. A refused batch doesn't fail, since its
+  // window has to be counted.
   claim shared_state.change.calls.size <= 1
   claim if fails { shared_state.change never returned _ }
 
-  // A batch is merged only when all of its lines have arrived, and as its first line describes it.
+  // A batch is offered only when all of its lines have arrived, and as its first line describes it.
   claim if succeeds {
-    after protocol.parse_request(_) returned :batch(_, _, _, _) { State.merge returned _ }
+    after protocol.parse_request(_) returned :batch(_, _, _, _) { State.offer returned _ }
   }
 
-  claim before State.merge(_, batch, _) {
+  claim before State.offer(_, batch, _, _) {
     last protocol.parse_request returned :batch(release, period, window, lines)
       and (batch.release, batch.period, batch.window) == (release, period, window)
       and batch.samples.size == lines
   }
+
+  // A batch that has arrived whole always reaches the state, which counts it as merged or refused.
+  claim after read_samples returned _ { State.offer called }
 
   match protocol.parse_request(connection.read_line(max_line_size)) {
     :query(query) => shared_state.read(Shared, state => queries.run(state, query))
@@ -104,12 +108,12 @@ fn read_samples(
 // The whole batch is one change, so nobody sees its samples without its window.
 fn merge(batch: Batch, sender: SenderNames) -> Text {
   needed = shared_state.read(Shared, state => state.memory_needed(batch, sender))
-  if not room.can_spare(needed) { fail Rejection.out_of_memory }
+  has_memory = room.can_spare(needed)
   shared_state.change(Shared, (state, _) => {
     // A change may be run again on a new draft, so this is about one run.
-    claim State.merge.calls.size <= 1
+    claim State.offer.calls.size <= 1, State.merge.calls.size <= 1
 
-    state.merge(batch, sender)
+    if state.offer(batch, sender, has_memory) is some(reason) { return reason.reply() }
     merged = state.release(batch.release).profile
     "OK {merged.root.total} {merged.observed_ms}\n"
   })
