@@ -55,6 +55,7 @@ fn respond(edit connection: listener.Connection, edit sender: Sender) -> Text {
 
   // A batch that has arrived whole always reaches the state, which counts it as merged or refused.
   claim after read_samples returned _ { State.offer called }
+  claim never uses State.merge except [State.offer]
 
   match protocol.parse_request(connection.read_line(max_line_size)) {
     :query(query) => shared_state.read(Shared, state => queries.run(state, query))
