@@ -51,6 +51,22 @@ test "batches add up by release, whoever sends them" with scenarios {
   })
 }
 
+test "a metered batch is answered and reported like any other" with scenarios {
+  with_server(() => {
+    name_functions("a", "main parse")
+    seen = ["", " 0", " 7"].map(requests => {
+      expect send("a", "BATCH v1 10 5 1{requests}\n3 0 1\nBATCH v2 10 5 0{requests}\n")
+        == "OK 30 5\nOK 0 5\n"
+      reports = every_report("main parse")
+      expect send("a", "DROP v1\nDROP v2\n") == "OK\nOK\n"
+      reports
+    })
+
+    expect seen[1] == seen[0] and seen[2] == seen[0]
+    expect send("a", "BATCH d 1 1 0 1000000000\n") == "OK 0 1\n"
+  })
+}
+
 test "a request that can't be read ends the connection, and counts for nothing" with scenarios {
   with_server(() => {
     cases: List<(Text, Rejection)> = [
@@ -68,6 +84,9 @@ test "a request that can't be read ends the connection, and counts for nothing" 
       ("BATCH v1 0 10 0\n", :bad_number),
       ("BATCH v1 10 0 0\n", :bad_number),
       ("BATCH v1 10 10 100001\n", :bad_number),
+      ("BATCH d 1 1 0 1000000001\n", :bad_number),
+      ("BATCH d 1 1 0 -1\n", :bad_number),
+      ("BATCH d 1 1 0 1 1\n", :bad_request),
       ("BATCH v1 10 10 2\n1 0\n-1 0\n", :bad_number),
       ("BATCH v1 10 10 2\n1 0\n1\n", :bad_stack),
       ("BATCH v1 10 10 1\n1{" 0".repeat(1025)}\n", :bad_stack),

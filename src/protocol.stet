@@ -1,7 +1,7 @@
 // Parses the lines that clients send. README.md lists the commands.
 import ./names { FunctionName }
 import ./rejection { Rejection }
-import ./samples { Count, FunctionId, Period, ReleaseName, Sample, Window }
+import ./samples { Count, FunctionId, Period, ReleaseName, Requests, Sample, Window }
 
 pub const max_line_size = 16 << 10
 
@@ -20,7 +20,13 @@ pub type Query =
 // The first line of a request. `lines` says how many more belong to it.
 pub type Request =
   | names(lines: LineCount)
-  | batch(release: ReleaseName, period: Period, window: Window, lines: LineCount)
+  | batch(
+    release: ReleaseName,
+    period: Period,
+    window: Window,
+    lines: LineCount,
+    requests: Requests?,
+  )
   | drop(release: ReleaseName)
   | query(Query)
 
@@ -29,11 +35,12 @@ pub fn parse_request(line: [u8]) -> Request {
   words = text.split(' ').list()
   match words[..] {
     ["NAMES", lines] => :names(parse_line_count(lines))
-    ["BATCH", release, period, window, lines] => :batch(
+    ["BATCH", release, period, window, lines, ..] if words.size <= 6 => :batch(
       parse_release(release),
       Period.of(parse_number(period)) else fail Rejection.bad_number,
       Window.of(parse_number(window)) else fail Rejection.bad_number,
       parse_line_count(lines),
+      words.get(5).map(word => parse_request_count(word)),
     )
     ["DROP", release] => :drop(parse_release(release))
     ["RELEASES"] => :query(:releases)
@@ -81,6 +88,10 @@ fn parse_number(word: [u8]) -> Int { word.parse_digits(10) else fail Rejection.b
 
 fn parse_line_count(word: Str) -> LineCount {
   LineCount.of(parse_number(word)) else fail Rejection.bad_number
+}
+
+fn parse_request_count(word: Str) -> Requests {
+  Requests.of(parse_number(word)) else fail Rejection.bad_number
 }
 
 fn parse_row_limit(word: Str) -> RowLimit {

@@ -9,6 +9,7 @@ pub type Micros = Int where 0 <= it <= max_micros
 pub type Period = Int where 1 <= it <= 10_000_000  // Microseconds of processor time per sample.
 pub type Window = Int where 1 <= it <= 86_400_000  // Milliseconds on the sender's clock.
 pub type Count = Int where 1 <= it <= 1_000_000_000
+pub type Requests = Int where 0 <= it <= 1_000_000_000
 
 pub type ReleaseName = Text where 1 <= it.size <= 128 and it.bytes.all(c => c is '!'..='~')
 
@@ -19,7 +20,13 @@ pub type FunctionId = u32
 pub data Sample { count: Count, stack: List<FunctionId> }
 
 // All that one process was seen doing during `window`.
-pub data Batch { release: ReleaseName, period: Period, window: Window, samples: List<Sample> }
+pub data Batch {
+  release: ReleaseName,
+  period: Period,
+  window: Window,
+  samples: List<Sample>,
+  requests: Requests? = none,  // How many it served. A batch that says so is *metered*.
+}
 
 // Samples are weighed by time and not by number, so that senders can choose their own rates.
 pub fn weight(count: Count, period: Period) -> Micros { count * period }

@@ -44,13 +44,14 @@ fn respond(edit connection: listener.Connection, edit sender: Sender) -> Text {
 
   // A batch is offered only when all of its lines have arrived, and as its first line describes it.
   claim if succeeds {
-    after protocol.parse_request(_) returned :batch(_, _, _, _) { State.offer returned _ }
+    after protocol.parse_request(_) returned :batch(_, _, _, _, _) { State.offer returned _ }
   }
 
   claim before State.offer(_, batch, _, _) {
-    last protocol.parse_request returned :batch(release, period, window, lines)
+    last protocol.parse_request returned :batch(release, period, window, lines, requests)
       and (batch.release, batch.period, batch.window) == (release, period, window)
       and batch.samples.size == lines
+      and batch.requests == requests
   }
 
   // A batch that has arrived whole always reaches the state, which counts it as merged or refused.
@@ -67,9 +68,9 @@ fn respond(edit connection: listener.Connection, edit sender: Sender) -> Text {
       read_names(edit connection, lines, edit sender)
       "OK {sender.table.names.size}\n"
     }
-    :batch(release, period, window, lines) => {
+    :batch(release, period, window, lines, requests) => {
       received = read_samples(edit connection, lines, sender.table.names.size)
-      merge(Batch { release, period, window, samples: received }, sender.table)
+      merge(Batch { release, period, window, samples: received, requests }, sender.table)
     }
   }
 }
