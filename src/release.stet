@@ -1,12 +1,15 @@
 // All that's known about one release.
 import shared_state { Visitor }
+import ./meter { Meter, Tally }
 import ./names { ReleaseNames, SenderNames }
 import ./profile { Cost, Profile }
+import ./protocol { Measure }
 import ./samples { Batch, FunctionId, Sample, time_ending_in, time_of, time_with }
 
 pub type Release {
   pub readonly names: ReleaseNames = ReleaseNames(),
   pub readonly profile: Profile = Profile(),
+  pub readonly meter: Meter = Meter(),
 }
   // Only a function that has a name has a cost, so a new name starts from nothing.
   claim @profile.costs.size <= @names.count
@@ -18,11 +21,19 @@ pub fn Release.new() -> Release {
   Release {}
 }
 
-pub fn Release.visit_tables(edit self, edit visitor: Visitor) { @names.visit_tables(edit visitor) }
+pub fn Release.visit_tables(edit self, edit visitor: Visitor) {
+  @names.visit_tables(edit visitor)
+  @meter.visit_tables(edit visitor)
+}
 
 // A function that was never sampled costs nothing.
 pub fn Release.cost_of(self, name: Str) -> Cost {
   if @names.id(name) is some(id) { @profile.cost(id) } else { Cost {} }
+}
+
+// What the metered batches saw of a function.
+pub fn Release.tally_of(self, name: Str, measure: Measure) -> Tally {
+  if @names.id(name) is some(id) { @meter.tally(id, measure) } else { Tally {} }
 }
 
 // ## Merging
@@ -61,7 +72,7 @@ pub spec fn can_take(release: Release, batch: Batch, sender: SenderNames) -> Boo
     and release.profile.root.total + time_of(batch.samples, batch.period) <= samples.max_micros
 }
 
-// If this fails, discard the release, since it may hold some of the batch's names.
+// If this fails, discard the release, since it may hold part of the batch.
 pub fn Release.merge(edit self, batch: Batch, sender: SenderNames, max_nodes: Size) {
   claim if can_take(old self, batch, sender) { succeeds }
   claim if succeeds { has_counted(self, old self, batch, sender) }
@@ -70,6 +81,7 @@ pub fn Release.merge(edit self, batch: Batch, sender: SenderNames, max_nodes: Si
 
   renumbered = @names.renumber(batch.samples, sender)
   proof times_match(renumbered, @names, batch, sender)
+  if batch.requests is some(requests) { @meter.add(renumbered, batch.period, requests) }
   @profile.add(renumbered, batch.period, batch.window)
   @profile.prune(max_nodes)
 }
