@@ -5,8 +5,12 @@ import server/scenarios { checkpoint, close, send_sigterm, wait, write_bytes }
 import ./rejection { Rejection }
 
 // The limit on nodes is small, so that a few stacks are enough to prune a tree.
-fn with_server(scenario: fn()) {
-  scenarios.run(main, settings: ["--listen", "127.0.0.1:8090", "--max-nodes", "8"], scenario)
+fn with_server(max_nodes: Int = 8, scenario: fn()) {
+  scenarios.run(
+    main,
+    settings: ["--listen", "127.0.0.1:8090", "--max-nodes", "{max_nodes}"],
+    scenario,
+  )
 }
 
 // Sends text on the named connection, which stays open, and returns what arrives within a second.
@@ -79,6 +83,9 @@ test "a request that can't be read ends the connection, and counts for nothing" 
       ("BATCH v1 10 10 1\n1 0 1\n", :bad_id),
       ("TOP v1 hot 10\n", :bad_measure),
       ("TOP v1 own 1001\n", :bad_number),
+      ("REGRESSIONS v1 v2 hot 10\n", :bad_measure),
+      ("REGRESSIONS v1 v2 own 1001\n", :bad_number),
+      ("REGRESSIONS v1 v2 own\n", :bad_request),
       ("BATCH v1 10 10\n", :bad_request),
       ("BATCH é 10 10 0\n", :bad_release),
       ("BATCH v1 0 10 0\n", :bad_number),
@@ -335,6 +342,126 @@ test "a reader never sees part of a batch" with scenarios {
     )
     expect seen.all(reply => reply == "OK 0 30 30\n")
     expect send("r", "TOP v2 own 9\n") == "OK 1 90 3000\n90 90 main\n"
+  })
+}
+
+// ## Cost per request
+
+fn send_metered_releases() {
+  expect send("a", "NAMES 4\nmain\nparse\nrender\nlog\n") == "OK 4\n"
+  expect send("a", "BATCH v1 10000 100000 2 1000\n375 0 1\n1575 0 2\n") == "OK 19500000 100000\n"
+  expect send("a", "BATCH v2 10000 100000 2 400\n299 0 1 1\n651 0 2\n") == "OK 9500000 100000\n"
+}
+
+test "what costs more per request is listed, though its release has less traffic" with scenarios {
+  with_server(max_nodes: each(2, 100_000), () => {
+    send_metered_releases()
+    main_row = "4250000 3675105 19500000 23750000 main\n"
+    parse_row = "3725000 1950000 3750000 7475000 parse\n"
+    expect send("a", "DIFF v1 v2 own 10\n") == "OK 0 195000 95000\n"
+    expect send("a", "REGRESSIONS v1 v2 own 10\n") == "OK 1 19500000 23750000 1000 400\n{parse_row}"
+    expect send("a", "REGRESSIONS v1 v2 total 10\n")
+      == "OK 2 19500000 23750000 1000 400\n{main_row}{parse_row}"
+    expect send("a", "REGRESSIONS v1 v2 total 1\n") == "OK 1 19500000 23750000 1000 400\n{main_row}"
+    expect send("a", "REGRESSIONS v2 v1 own 10\n") == "OK 0 23750000 19500000 400 1000\n"
+
+    // Sampling ten times as often narrows the margin, and changes no cost.
+    _ = send("a", "BATCH fast 1000 100000 2 400\n2990 0 1 1\n6510 0 2\n")
+    expect send("a", "REGRESSIONS v1 fast own 10\n")
+      == "OK 1 19500000 23750000 1000 400\n3725000 1011825 3750000 7475000 parse\n"
+  })
+}
+
+test "only metered batches count, including those with no requests or no samples" with scenarios {
+  with_server(max_nodes: each(2, 100_000), () => {
+    send_metered_releases()
+    expect send("a", "BATCH v2 1000000 100000 1\n50 0 2\n") == "OK 59500000 200000\n"
+    expect send("a", "REGRESSIONS v1 v2 own 10\n")
+      == "OK 1 19500000 23750000 1000 400\n3725000 1950000 3750000 7475000 parse\n"
+
+    _ = send("a", "BATCH v2 1000 1000 1 0\n700 0 3\n")
+    expect send("a", "REGRESSIONS v1 v2 own 10\n").lines() == [
+      "OK 2 19500000 25500000 1000 400",
+      "3725000 1943760 3750000 7475000 parse",
+      "1750000 553965 0 1750000 log",
+    ]
+
+    _ = send("a", "BATCH v2 100000 1000 0 100\n")
+    expect send("a", "REGRESSIONS v1 v2 own 10\n").lines() == [
+      "OK 2 19500000 20400000 1000 500",
+      "2230000 1675008 3750000 5980000 parse",
+      "1400000 473172 0 1400000 log",
+    ]
+  })
+}
+
+// In b, parse has grown by just as much as its margins, and the others by one more.
+fn send_narrow_growth() {
+  name_functions("a", "main parse render log")
+  expect send("a", "BATCH a 1 1 1 1000\n1 0\nBATCH b 1 1 3 1000\n42 1\n43 2\n43 3\n")
+    == "OK 1 1\nOK 128 1\n"
+}
+
+test "growth has to beat its margins, and a refused batch adds only refused time" with scenarios {
+  with_server(max_nodes: each(2, 100_000), () => {
+    send_narrow_growth()
+    rows = "43 42 0 43 log\n43 42 0 43 render\n"
+    expect send("a", "REGRESSIONS a b own 10\n") == "OK 2 1 128 1000 1000\n{rows}"
+
+    expect send("a", "BATCH b 10000000 3000 101 5000\n{"1000000000 1\n".repeat(101)}")
+      == Rejection.too_much_time.reply()
+    expect send("a", "REGRESSIONS a b own 10\n") == "OK 2 1 128 1000 1000 refused 0 3000\n{rows}"
+
+    runtime.simulate_memory_shortage(true)
+    expect send("a", "BATCH a 1 70 1 5000\n9 2\n") == Rejection.out_of_memory.reply()
+    expect send("a", "REGRESSIONS a b own 10\n") == "OK 2 1 128 1000 1000 refused 70 3000\n{rows}"
+  })
+}
+
+test "the greatest cost per request is exact" with scenarios {
+  with_server(max_nodes: each(2, 100_000), () => {
+    send_narrow_growth()
+    expect send("a", "BATCH big 10000000 1 100 1\n{"1000000000 1\n".repeat(100)}")
+      == "OK 1000000000000000000 1\n"
+    cost = "1000000000000000000000"
+    expect send("a", "REGRESSIONS a big own 10\n")
+      == "OK 1 1 {cost} 1000 1\n{cost} 9486832981692015 0 {cost} parse\n"
+  })
+}
+
+test "both releases need requests and metered samples, and DROP forgets those" with scenarios {
+  with_server(max_nodes: each(2, 100_000), () => {
+    send_narrow_growth()
+    expect send("a", "DROP b\nREGRESSIONS a b own 10\n") == "OK\n" + Rejection.no_release.reply()
+    _ = send("a", "BATCH b 1 1 1 0\n1 0\nBATCH c 1 1 0 5\nBATCH c 1 1 1\n1 0\n")
+    for pair in ["a b", "b a", "c a", "a c"] {
+      expect send("a", "REGRESSIONS {pair} own 10\n") == Rejection.not_metered.reply()
+    }
+
+    for pair in ["b nope", "nope b"] {
+      expect send("a", "REGRESSIONS {pair} own 10\n") == Rejection.no_release.reply()
+    }
+  })
+}
+
+test "a reader never sees a batch's samples without its requests" with scenarios {
+  with_server(() => {
+    batch = "BATCH v1 10 1 2 5\n1 0\n2 0\n"
+    for host in ["a", "b"] { name_functions(host, "main") }
+    _ = send("a", batch)
+    (_, _, seen) = simulate(
+      only: [],
+      () => tasks.all(
+        () => {
+          _ = send("a", batch[..batch.size - 4])
+          send("a", batch[batch.size - 4..])
+        },
+        () => send("b", "BATCH v1 10 1 1\n9 0\n{batch}"),
+        () => List.filled_by(3, _ => send("r", "REGRESSIONS v1 v1 own 9\n")),
+      ),
+    )
+    expect seen.all(reply => [5, 10, 15].any(n => reply == "OK 0 6000 6000 {n} {n}\n"))
+    expect send("r", "REGRESSIONS v1 v1 own 9\n") == "OK 0 6000 6000 15 15\n"
   })
 }
 

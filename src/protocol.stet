@@ -16,6 +16,7 @@ pub type Query =
   | tree(release: ReleaseName, limit: RowLimit)
   | callers(release: ReleaseName, limit: RowLimit, function: FunctionName)
   | diff(before: ReleaseName, after: ReleaseName, measure: Measure, limit: RowLimit)
+  | regressions(before: ReleaseName, after: ReleaseName, measure: Measure, limit: RowLimit)
 
 // The first line of a request. `lines` says how many more belong to it.
 pub type Request =
@@ -53,6 +54,14 @@ pub fn parse_request(line: [u8]) -> Request {
     }
     ["DIFF", before, after, measure, limit] => :query(
       :diff(
+        parse_release(before),
+        parse_release(after),
+        parse_measure(measure),
+        parse_row_limit(limit),
+      )
+    )
+    ["REGRESSIONS", before, after, measure, limit] => :query(
+      :regressions(
         parse_release(before),
         parse_release(after),
         parse_measure(measure),

@@ -3,6 +3,7 @@ import ./hotspots
 import ./names { ReleaseNames }
 import ./protocol { Measure, Query }
 import ./ranking { Ranking, Row }
+import ./regressions
 import ./rejection { Rejection }
 import ./release { Release }
 import ./state { State }
@@ -17,6 +18,10 @@ pub fn run(state: State, query: Query) -> Text {
     :diff(before, after, measure, limit) => {
       warning = refused_times(state.refused_ms(before), state.refused_ms(after))
       diff(state.release(before), state.release(after), measure, limit, warning)
+    }
+    :regressions(before, after, measure, limit) => {
+      warning = refused_times(state.refused_ms(before), state.refused_ms(after))
+      regressed(state.release(before), state.release(after), measure, limit, warning)
     }
   }
 }
@@ -80,7 +85,13 @@ fn diff(before: Release, after: Release, measure: Measure, limit: Size, warning:
   listing(rows, [hotspots.overall_rate(before), hotspots.overall_rate(after)], warning)
 }
 
-// A release that's missing its busy batches looks cheaper than it is, so DIFF has to say so.
+fn regressed(before: Release, after: Release, measure: Measure, limit: Size, warning: Str) -> Text {
+  found = regressions.find(before, after, measure, limit)
+  summary = [found.cost_before, found.cost_after, before.meter.requests, after.meter.requests]
+  listing(found.rows, summary, warning)
+}
+
+// A release that's missing its busy batches looks cheaper than it is, so a comparison says so.
 fn refused_times(before_ms: Int, after_ms: Int) -> Text {
   if before_ms == 0 and after_ms == 0 { "" } else { " refused {before_ms} {after_ms}" }
 }

@@ -17,6 +17,7 @@ pub table Rejection  | ends_connection: Bool | message: Str {
   busy               | true                  | "the server has no room for this connection"
   no_release         | false                 | "there is no such release"
   no_function        | false                 | "that function is in none of the release's samples"
+  not_metered        | false                 | "each release needs metered batches with requests and samples"
   too_many_functions | false                 | "the release has no room for another function"
   too_many_releases  | false                 | "there is no room for another release"
   too_much_time      | false                 | "the release can't count any more time"
