@@ -5,8 +5,9 @@ import ./samples { Batch, ReleaseName, Sample }
 // With so few functions, generated stacks often share a path or recurse.
 type Function = main | parse | print | read
 type Few = Int where 1 <= it <= 9
+type Traffic = Int where 0 <= it <= 1_000_000_000
 data Seen { count: Few, outer: List<Function>, innermost: Function }
-data Sent { numbering: u8, period: Few, window: Few, seen: List<Seen> }
+data Sent { numbering: u8, period: Few, window: Few, seen: List<Seen>, requests: Traffic? }
 
 type Batches = List<Sent> where not it.is_empty()  // A release exists once it has a batch.
 
@@ -26,10 +27,8 @@ fn send(edit collected: State, release: ReleaseName, batches: [Sent]) {
       Sample { count: seen.count, stack }
     })
 
-    collected.merge(
-      Batch { release, period: sent.period, window: sent.window, samples: numbered },
-      sender,
-    )
+    Sent { period, window, requests, .. } = sent
+    collected.merge(Batch { release, period, window, samples: numbered, requests }, sender)
   }
 }
 
@@ -48,12 +47,12 @@ fn time_where(batches: [Sent], matches: fn([Function]) -> Bool) -> Int {
   }))
 }
 
+fn counts_toward(stack: [Function], function: Function, measure: Str) -> Bool {
+  if measure == "own" { stack.last() == function } else { stack.has(function) }
+}
+
 fn time_of(batches: [Sent], function: Function, measure: Str) -> Int {
-  time_where(batches, stack => if measure == "own" {
-    stack.last() == function
-  } else {
-    stack.has(function)
-  })
+  time_where(batches, stack => counts_toward(stack, function, measure))
 }
 
 fn observed(batches: [Sent]) -> Int { batches.sum(sent => sent.window) }
@@ -246,6 +245,111 @@ test "each row of a TREE is its own time plus the rows just below it" (batches: 
     later = rows[at + 1..]
     below = later[..later.find_where(next => next[0] <= depth) else later.size]
     expect total == own + below.sum(next => if next[0] == depth + 1 { next[2] } else { 0 })
+  }
+}
+
+// ## Cost per request
+
+fn metered(batches: [Sent]) -> List<Sent> { batches.filter(sent => sent.requests is not none) }
+
+fn served(batches: [Sent]) -> Int { batches.sum(sent => sent.requests else 0) }
+
+fn squares_where(batches: [Sent], matches: fn([Function]) -> Bool) -> Int {
+  batches.sum(sent => sent.seen.sum(seen => if matches(seen.stack()) {
+    seen.count * sent.period * sent.period
+  } else {
+    0
+  }))
+}
+
+fn cost_where(batches: [Sent], matches: fn([Function]) -> Bool) -> Int {
+  time_where(batches, matches) * 1_000 / served(batches)
+}
+
+fn margin_where(batches: [Sent], matches: fn([Function]) -> Bool) -> Int {
+  typical = squares_where(batches, _ => true).ceil_div(time_where(batches, _ => true))
+  square = squares_where(batches, matches) + 25 * typical * typical
+  var spread = 0
+  while spread * spread < square { spread += 1 }
+  (spread * 3_000).ceil_div(served(batches))
+}
+
+// These batches are all metered. It returns none for `not_metered`.
+fn regressions_between(before: [Sent], after: [Sent], measure: Str, limit: Size) -> List<Text>? {
+  if served(before) == 0 or before.all(sent => sent.seen.is_empty()) { return none }
+  if served(after) == 0 or after.all(sent => sent.seen.is_empty()) { return none }
+  rows = Function.all.map(f => {
+    was = cost_where(before, stack => counts_toward(stack, f, measure))
+    now = cost_where(after, stack => counts_toward(stack, f, measure))
+    margin = margin_where(before, stack => counts_toward(stack, f, measure))
+      + margin_where(after, stack => counts_toward(stack, f, measure))
+    (if now - was > margin { now - was } else { 0 }, f.name, "{now - was} {margin} {was} {now}")
+  })
+
+  costs = "{cost_where(before, _ => true)} {cost_where(after, _ => true)}"
+  report("{costs} {served(before)} {served(after)}", rows, limit)
+}
+
+fn ask_regressions(collected: State, arguments: Str) -> List<Text>? {
+  ask(collected, "REGRESSIONS {arguments}") catch :not_metered { return none }
+}
+
+// Repeats each sample line. A handful of samples seldom beats its margins.
+fn amplified(batches: [Sent], times: Size) -> List<Sent> {
+  batches.map(sent => Sent { ..sent, seen: sent.seen.flat_map(seen => List.filled(times, seen)) })
+}
+
+test "REGRESSIONS matches the model, however much is pruned" (first: Batches, second: Batches) {
+  (max_nodes, times) = each((100_000, 1), (100_000, 12), (2, 12))
+  before = amplified(first, times)
+  after = amplified(second, times)
+  var collected = State(max_nodes)
+  send(edit collected, "v1", before)
+  send(edit collected, "v2", after)
+  for measure in ["own", "total"] {
+    for limit in [1, 2, 9] {
+      expect ask_regressions(collected, "v1 v2 {measure} {limit}")
+        == regressions_between(metered(before), metered(after), measure, limit)
+    }
+  }
+}
+
+// Gives each sample line a batch of its own, and the requests another.
+fn split_up(sent: Sent) -> List<Sent> {
+  sent.seen.map(seen => Sent { ..sent, seen: [seen], requests: 0 }) + [Sent { ..sent, seen: [] }]
+}
+
+test "REGRESSIONS ignores unmetered batches, and the order and sizes of the rest" (
+  batches: Batches,
+) {
+  cheap = Sent {
+    numbering: 0,
+    period: 1,
+    window: 1,
+    seen: [Seen { count: 1, outer: [], innermost: :main }],
+    requests: 1,
+  }
+
+  mixed = amplified(batches, 4) + [cheap]
+  var collected = State(2)
+  send(edit collected, "base", [Sent { ..cheap, requests: 1_000_000_000 }])
+  send(edit collected, "mixed", mixed)
+  send(edit collected, "split", metered(mixed).flat_map(sent => split_up(sent)).reversed())
+  for measure in ["own", "total"] {
+    expect ask(collected, "REGRESSIONS base split {measure} 9")
+      == ask(collected, "REGRESSIONS base mixed {measure} 9")
+  }
+}
+
+test "more traffic and a faster rate are never a regression" (batches: Batches, times: Few) {
+  var collected = State(100_000)
+  send(edit collected, "v1", batches)
+  fast = batches.flat_map(sent => amplified([Sent { ..sent, period: 1 }], sent.period))
+  for _ in 0..times { send(edit collected, "v2", fast) }
+  for arguments in ["v1 v2 own 9", "v2 v1 own 9", "v1 v2 total 9", "v2 v1 total 9"] {
+    lines = ask_regressions(collected, arguments) else continue
+    cost = cost_where(metered(batches), _ => true)
+    expect lines.size == 1 and lines[0].starts_with("OK 0 {cost} {cost} ")
   }
 }
 
