@@ -37,16 +37,21 @@ pub fn SenderNames.push(edit self, take name: FunctionName) {
   @names.push(name)
 }
 
-// The size of the names that are in these samples, counting each id once.
-pub fn SenderNames.bytes_used_by(self, sent: [Sample]) -> Int {
-  var seen = BitSet(), bytes = 0
+pub data NamesUsed { count: Int = 0, bytes: Int = 0 }
+
+// The names that are in these samples, counting each id once.
+pub fn SenderNames.used_by(self, sent: [Sample]) -> NamesUsed {
+  var seen = BitSet(), used = NamesUsed {}
   for sample in sent {
     for id in sample.stack {
-      if seen.add(id) { bytes += @names[id].size }
+      if seen.add(id) {
+        used.count += 1
+        used.bytes += @names[id].size
+      }
     }
   }
 
-  bytes
+  used
 }
 
 // The names that have been in a release's samples.

@@ -1,7 +1,7 @@
 // The state that all connections share. A change runs on a draft, so if it fails or panics, the
 // state stays as it was and the other connections carry on.
 import shared_state { SharedState, Table, Visitor }
-import ./names { SenderNames }
+import ./names { NamesUsed, SenderNames }
 import ./rejection { Rejection }
 import ./release { Release }
 import ./samples { Batch }
@@ -12,6 +12,11 @@ const max_releases = 1_000
 const bytes_per_node = 200       // To build a node, rank it and keep it through a pruning.
 const copies_per_name = 8        // One sent, two kept, and the runtime's copies of those.
 const bytes_for_rows = 24 << 20  // To pick and write a report's rows, with the longest names.
+
+// A metered batch of many functions peaks later, while its rows are committed. test/metered.py
+// tries these estimates.
+const bytes_per_slot = 560        // A function's place in the meter and the names, with copies.
+const bytes_held_per_frame = 140  // What building the tree hasn't given back by then.
 
 // Senders' names leave room for a batch of this size.
 const small_batch_frames = 5_000
@@ -66,7 +71,10 @@ pub fn State.refused_ms(self, name: Str) -> Int {
 
 // The memory that it may take to merge a batch, and then still answer any report.
 pub fn State.memory_needed(self, batch: Batch, sender: SenderNames) -> Int {
-  @memory_for(batch.samples.sum(sample => sample.stack.size), sender.bytes_used_by(batch.samples))
+  frames = batch.samples.sum(sample => sample.stack.size)
+  used = sender.used_by(batch.samples)
+  to_merge = @memory_for(frames, used.bytes)
+  if batch.requests is none { to_merge } else { max(to_merge, memory_to_meter(frames, used)) }
 }
 
 // The memory that senders' names have to leave, for a small batch and any report.
@@ -77,6 +85,13 @@ pub fn State.memory_to_keep_free(self) -> Int {
 // Each of a batch's frames may become a node, and each name that it uses may be new to the release.
 fn State.memory_for(self, frames: Int, name_bytes: Int) -> Int {
   (@max_nodes + frames) * bytes_per_node + name_bytes * copies_per_name + bytes_for_rows
+}
+
+// No report runs during a commit, and most of this comes back after it, so it can use their room.
+fn memory_to_meter(frames: Int, used: NamesUsed) -> Int {
+  var slots = 1
+  while slots < used.count { slots *= 2 }  // Tables grow by doubling.
+  frames * bytes_held_per_frame + slots * bytes_per_slot + used.bytes * copies_per_name
 }
 
 // Merges the batch, or else returns why it's refused.

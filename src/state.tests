@@ -40,6 +40,14 @@ test "a name that a batch uses is paid for once, however often it's used" (size:
     == (size - 1) * copies_per_name
 }
 
+test "the room that senders' names leave is enough for a small batch that's metered" {
+  sender = table_of(List.filled(small_batch_frames, small_batch_name_bytes / small_batch_frames))
+  sent = List.filled_by(small_batch_frames, id => Sample { count: 1, stack: [u32(id)] })
+  batch = Batch { release: "v1", period: 1, window: 1, samples: sent, requests: 1 }
+  state = State(each(2, 100_000))
+  expect state.memory_needed(batch, sender) <= state.memory_to_keep_free() - bytes_of_drift
+}
+
 // ## Metering
 
 test "only a metered batch that's accepted reaches the meter" {

@@ -29,9 +29,10 @@ class Client:
         self.socket.sendall("".join(line + "\n" for line in lines).encode())
         return self.replies.readline().split()
 
-    def batch(self, release, stacks, period=10, window=1000):
-        lines = ["1 " + " ".join(map(str, stack)) for stack in stacks]
-        return self.send(f"BATCH {release} {period} {window} {len(lines)}", *lines)
+    def batch(self, release, stacks, period=10, window=1000, count=1, requests=None):
+        lines = [f"{count} " + " ".join(map(str, stack)) for stack in stacks]
+        ending = "" if requests is None else f" {requests}"
+        return self.send(f"BATCH {release} {period} {window} {len(lines)}{ending}", *lines)
 
     def rows(self, query):
         reply = self.send(query)

@@ -1,0 +1,65 @@
+#!/usr/bin/env python3
+# Sends large metered batches to the built server, with little memory to spare.
+import random
+
+from collector import Client, running
+
+rng = random.Random(1)
+
+
+def connect(count, size):
+    client = Client()
+    for start in range(0, count, 100_000):
+        names = [f"{i:0{size}}" for i in range(start, min(start + 100_000, count))]
+        assert client.send(f"NAMES {len(names)}", *names) == ["OK", str(start + len(names))]
+    return client
+
+
+# Stacks of ten frames, which between them have each function this many times.
+def stacks_of(functions, times):
+    frames = list(range(functions)) * times
+    rng.shuffle(frames)
+    return [frames[at : at + 10] for at in range(0, len(frames), 10)]
+
+
+def largest_batch(functions, name_size, cost, margin):
+    client = connect(functions, name_size)
+    assert client.batch("v1", [[0]], requests=1_000)[0] == "OK"
+    stacks = stacks_of(functions, 1_000_000 // functions)
+    assert client.batch("v2", stacks, count=100, requests=1_000) == ["OK", "100000000", "1000"]
+    rows = client.rows("REGRESSIONS v1 v2 total 1000")
+    assert [row[:4] for row in rows] == [[cost, margin, "0", cost]] * 1_000
+
+
+def run_out_of_memory():
+    # The longest names make the largest reply.
+    reader = connect(2_500, 4_096)
+    assert reader.batch("base", [[0]], requests=1)[0] == "OK"
+    assert reader.batch("long", stacks_of(2_500, 1), count=100, requests=1)[0] == "OK"
+    expected = reader.rows("REGRESSIONS base long total 1000")
+    assert len(expected) == 1_000
+
+    # Tables waste the most just past a power of two. Each batch has to be told yes or no.
+    sender = connect(132_000, 6)
+    for functions in [132_000, 66_000, 33_000, 4_100]:
+        stacks, taken = stacks_of(functions, 1), 0
+        while (reply := sender.batch(f"{functions}-{taken}", stacks, requests=1))[:1] == ["OK"]:
+            taken += 1
+        assert taken > 0 and reply[:2] == ["ERR", "out_of_memory"], (functions, taken, reply)
+
+    assert sender.batch("long", stacks, window=7, requests=9)[:2] == ["ERR", "out_of_memory"]
+    assert Client().rows("REGRESSIONS base long total 1000") == expected
+    reply = reader.send("REGRESSIONS long base own 1")
+    assert reply == "OK 0 250000000 10000 1 1 refused 7 0".split()
+
+
+# These are the limits that README.md gives.
+with running(STET_MEMORY="400M"):
+    largest_batch(100_000, 6, cost="10000", margin="1113")
+
+with running(STET_MEMORY="1300M"):
+    largest_batch(200_000, 335, cost="5000", margin="840")
+
+for max_nodes in ["2", "100000"]:
+    with running("--max-nodes", max_nodes, STET_MEMORY="384M"):
+        run_out_of_memory()
