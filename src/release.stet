@@ -1,6 +1,6 @@
 // All that's known about one release.
 import shared_state { Visitor }
-import ./meter { Meter, Tally }
+import ./meter { Meter, Tally, has_gained }
 import ./names { ReleaseNames, SenderNames }
 import ./profile { Cost, Profile }
 import ./protocol { Measure }
@@ -13,10 +13,14 @@ pub type Release {
 }
   // Only a function that has a name has a cost, so a new name starts from nothing.
   claim @profile.costs.size <= @names.count
+  claim every id: FunctionId {
+    every measure: Measure { id < @names.count or @meter.tally(id, measure) == Tally {} }
+  }
 
 pub fn Release.new() -> Release {
   claim result.profile.root.total == 0 and result.profile.observed_ms == 0
   claim result.names.count == 0 and result.profile.lowest_limit == 1 << 56
+  claim result.meter.requests == 0 and result.meter.whole == Tally {}
 
   Release {}
 }
@@ -66,6 +70,24 @@ pub spec fn has_counted(now: Release, was: Release, batch: Batch, sender: Sender
     }
 }
 
+// **Metering.** The meter has gained all of a metered batch, and nothing from any other.
+pub spec fn has_metered(now: Release, was: Release, batch: Batch, sender: SenderNames) -> Bool {
+  whole = if batch.requests is none { 0 } else { time_of(batch.samples, batch.period) }
+  now.meter.requests == was.meter.requests + (batch.requests else 0)
+    and has_gained(now.meter.whole, was.meter.whole, whole, batch.period)
+    and every name: Text {
+      every measure: Measure {
+        time = metered_named(batch, sender, name, measure)
+        has_gained(now.tally_of(name, measure), was.tally_of(name, measure), time, batch.period)
+      }
+    }
+}
+
+spec fn metered_named(batch: Batch, sender: SenderNames, name: Str, measure: Measure) -> Int {
+  if batch.requests is none { return 0 }
+  if measure == :own { own_named(batch, sender, name) } else { total_named(batch, sender, name) }
+}
+
 // The release has room for all of the sender's names, and for the batch's time.
 pub spec fn can_take(release: Release, batch: Batch, sender: SenderNames) -> Bool {
   names.has_room_for(release.names, sender)
@@ -76,6 +98,7 @@ pub spec fn can_take(release: Release, batch: Batch, sender: SenderNames) -> Boo
 pub fn Release.merge(edit self, batch: Batch, sender: SenderNames, max_nodes: Size) {
   claim if can_take(old self, batch, sender) { succeeds }
   claim if succeeds { has_counted(self, old self, batch, sender) }
+  claim if succeeds { has_metered(self, old self, batch, sender) }
   claim if succeeds { @profile.root.size <= max_nodes }
   claim @profile.lowest_limit >= min(old @profile.lowest_limit, max_nodes)
 

@@ -102,7 +102,9 @@ pub fn State.offer(edit self, batch: Batch, sender: SenderNames, has_memory: Boo
   // **Refused time.** A release either gains all of a batch, or is known to be missing its window.
   claim succeeds
   claim if result is none {
-    @releases.get(batch.release) is some(now) and release.has_counted(now, was, batch, sender)
+    @releases.get(batch.release) is some(now)
+      and release.has_counted(now, was, batch, sender)
+      and release.has_metered(now, was, batch, sender)
   } else {
     identical(@releases, old @releases)
   }
@@ -139,7 +141,9 @@ pub fn State.merge(edit self, batch: Batch, sender: SenderNames) {
   // **Whole batches.** A batch counts in full or not at all, and only toward its own release.
   claim if fails { identical(self, old self) }
   claim if succeeds {
-    @releases.get(batch.release) is some(now) and release.has_counted(now, was, batch, sender)
+    @releases.get(batch.release) is some(now)
+      and release.has_counted(now, was, batch, sender)
+      and release.has_metered(now, was, batch, sender)
   }
 
   claim only_changes(self, old self, batch.release)
