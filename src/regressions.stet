@@ -1,4 +1,5 @@
 // Finds the functions whose cost per request grew by more than chance explains.
+import ./growth
 import ./per_request { exact_cost, exact_margin, exact_period, is_metered }
 import ./protocol { Measure }
 import ./ranking { Ranking, Row, covers, is_ranked, rows_named }
@@ -35,6 +36,21 @@ pub fn find(before: Release, after: Release, measure: Measure, limit: Size) -> R
     }
   }
 
+  // No function is blamed unless it really takes more time for each request, whatever the traffic.
+  claim if succeeds {
+    every row in result.rows {
+      after.tally_of(row.name, measure).time * before.meter.requests
+        > before.tally_of(row.name, measure).time * after.meter.requests
+    }
+  } by {
+    growth.is_real(
+      before.tally_of(row.name, measure).time,
+      before.meter.requests,
+      after.tally_of(row.name, measure).time,
+      after.meter.requests,
+    )
+  }
+
   earlier = per_request.scale_of(before.meter) else fail Rejection.not_metered
   later = per_request.scale_of(after.meter) else fail Rejection.not_metered
   var ranking = Ranking(limit)
@@ -56,10 +72,10 @@ pub fn find(before: Release, after: Release, measure: Measure, limit: Size) -> R
     name = after.names.name(u32(id))
     was = before.tally_of(name, measure)
     now = after.meter.tally(u32(id), measure)
-    growth = later.cost(now) - earlier.cost(was)
+    change = later.cost(now) - earlier.cost(was)
     margin = earlier.margin(was) + later.margin(now)
-    if growth > margin {
-      ranking.offer(growth, [growth, margin, earlier.cost(was), later.cost(now)], name)
+    if change > margin {
+      ranking.offer(change, [change, margin, earlier.cost(was), later.cost(now)], name)
     }
   }
 
