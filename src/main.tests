@@ -1,4 +1,5 @@
 // These tests run the real main on a simulated network and clock.
+import random
 import runtime
 import tasks
 import server/scenarios { checkpoint, close, send_sigterm, wait, write_bytes }
@@ -392,6 +393,29 @@ test "only metered batches count, including those with no requests or no samples
       "2230000 1675008 3750000 5980000 parse",
       "1400000 473172 0 1400000 log",
     ]
+  })
+}
+
+// Each request has one sample, which falls by chance in one of 1,000 equal functions. f0 is then
+// given `f0_times` its share.
+fn batch_by_chance(edit rng: random.Rng, release: Str, requests: Int, f0_times: Int) -> Text {
+  var counts = Map<Int, Int>()
+  for _ in 0..requests { counts.increment(rng.below(1_000)) }
+  lines = counts.map((id, count) => "{if id == 0 { count * f0_times } else { count }} {id}\n")
+  "BATCH {release} 10000 1000 {lines.size} {requests}\n{lines.join("")}"
+}
+
+test "a function that doubled is the only row among noisy ones, at any traffic" with scenarios {
+  with_server(() => {
+    var rng = random.new(1)
+    requests = 3_000 * each(40, 130)
+    name_functions("a", List.filled_by(1_000, id => "f{id}").join(" "))
+    _ = send("a", batch_by_chance(edit rng, "v1", 300_000, 1))
+    _ = send("a", batch_by_chance(edit rng, "same", requests, 1))
+    _ = send("a", batch_by_chance(edit rng, "doubled", requests, 2))
+    expect send("r", "REGRESSIONS v1 same own 1000\n").starts_with("OK 0 ")
+    reply = send("r", "REGRESSIONS v1 doubled own 1000\n")
+    expect reply.starts_with("OK 1 ") and reply.ends_with(" f0\n")
   })
 }
 
