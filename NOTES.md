@@ -1,7 +1,7 @@
 # Notes
 
 ## Open questions
-None.
+- Should unmetered batches be charged for their count of functions, as metered ones are? At `STET_MEMORY=128M`, one that brings 132,000 short new names is let in, runs out of memory and is reset. It adds no refused time, though rule 9 says that it should. The charge would mend that, but would also refuse some batches that are taken today.
 
 ## Rules that must always hold
 1. A node's total is its own weight plus its children's, even after pruning.
