@@ -37,6 +37,7 @@
 - A sender that's refused its names or its connection sends no batch, so it adds no refused time.
 - A release stays until it's dropped. If it's then sent another batch, it starts from nothing.
 - When releases and senders' names have filled the memory, batches are refused, but reports and DROP still work. A batch is refused unless there's room for the most that it's estimated to need, and for a report after that. So a large batch, or one that uses many names, is refused sooner than a small one. Names that it doesn't use add nothing to what it needs. A batch that uses tens of thousands of functions may need more if it's metered.
+- Free memory drifts by a megabyte or two. So a batch that's only just refused may be taken a moment later, though nothing was dropped.
 - NAMES is refused unless it leaves room for any report, and for a metered batch of 5,000 frames that uses 128 KiB of names. That goes for a table of any size, even when it's releases that have filled the memory. Senders that already have their room keep it.
 - Names take their room as they arrive, so a NAMES that's refused in the end can get a large batch refused meanwhile.
 - A NAMES that's refused, with `out_of_memory` or `too_many_names`, is answered once all of its lines have arrived.

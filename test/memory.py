@@ -43,8 +43,9 @@ def run_out_of_memory(names, lines):
     sender = connect(few_names)
     small = fill(sender, "small", small_stacks)
 
-    # A release that exists is refused too, and the refused batches leave nothing behind.
-    assert sender.batch("large0", small_stacks)[:2] == ["ERR", "out_of_memory"]
+    # A release that exists is refused too, and the refused batches leave nothing behind. Free
+    # memory drifts by a megabyte or two, so this batch needs 8 MB more than the one just refused.
+    assert sender.batch("large0", small_stacks * 3)[:2] == ["ERR", "out_of_memory"]
     assert reader.send("CALLERS large0 9 small0")[:2] == ["ERR", "no_function"]
     assert [row[3] for row in reader.rows("RELEASES")] == sorted(large + small)
     assert [reader.rows(report) for report in reports] == before

@@ -47,7 +47,8 @@ def run_out_of_memory():
             taken += 1
         assert taken > 0 and reply[:2] == ["ERR", "out_of_memory"], (functions, taken, reply)
 
-    assert sender.batch("long", stacks, window=7, requests=9)[:2] == ["ERR", "out_of_memory"]
+    # Free memory drifts by a megabyte or two, so this needs 8 MB more than the batch just refused.
+    assert sender.batch("long", stacks * 11, window=7, requests=9)[:2] == ["ERR", "out_of_memory"]
     assert Client().rows("REGRESSIONS base long total 1000") == expected
     reply = reader.send("REGRESSIONS long base own 1")
     assert reply == "OK 0 250000000 10000 1 1 refused 7 0".split()
