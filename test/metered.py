@@ -39,10 +39,13 @@ def run_out_of_memory():
     expected = reader.rows("REGRESSIONS base long total 1000")
     assert len(expected) == 1_000
 
-    # Tables waste the most just past a power of two. Each batch has to be told yes or no.
+    # One of the smallest batches goes first, since the larger ones may leave no room for it.
     sender = connect(132_000, 6)
-    for functions in [132_000, 66_000, 33_000, 4_100]:
-        stacks, taken = stacks_of(functions, 1), 0
+    assert sender.batch("4100-0", stacks_of(4_100, 1), requests=1) == ["OK", "4100", "1000"]
+
+    # Tables waste the most just past a power of two. Each batch has to be told yes or no.
+    for functions, taken in [(132_000, 0), (66_000, 0), (33_000, 0), (4_100, 1)]:
+        stacks = stacks_of(functions, 1)
         while (reply := sender.batch(f"{functions}-{taken}", stacks, requests=1))[:1] == ["OK"]:
             taken += 1
         assert taken > 0 and reply[:2] == ["ERR", "out_of_memory"], (functions, taken, reply)
