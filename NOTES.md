@@ -1,7 +1,7 @@
 # Notes
 
 ## Open questions
-- Should unmetered batches be charged for their count of functions, as metered ones are? At `STET_MEMORY=128M`, one that brings 132,000 short new names is let in, runs out of memory and is reset. It adds no refused time, though rule 9 says that it should. The charge would mend that, but would also refuse some batches that are taken today.
+- Should the top row of a function's TREE get back the own time that pruning took? For now that's in the `<folded>` row below it, so a function that calls nothing can have such a row. TOP's own time can't stand in, since it includes recursive calls. An exact figure would take another number for each function, which every batch would pay for.
 
 ## Rules that must always hold
 1. A node's total is its own weight plus its children's, even after pruning.
@@ -17,6 +17,8 @@
 11. Serving more requests, with time in proportion, changes no cost per request, and nor does sampling more often. Two releases that differ only in those ways have no rows in REGRESSIONS, in either order.
 12. REGRESSIONS lists a function exactly when its growth beats its two margins, unless the limit cuts it.
 13. An accepted batch that isn't metered changes no number or row in REGRESSIONS. Nor does the order of the metered batches, or how the same samples and requests are split among them.
+14. TREE with a name spends its limit only on that function's tree, however heavy the rest of the release is.
+15. Asking for a report changes nothing.
 
 ## Other rules
 - Nothing is saved across a restart.
@@ -27,7 +29,9 @@
 - A tree that's over `--max-nodes` after a batch is pruned to at most three quarters of that. Up to half are the heaviest nodes, and among equals the shallowest. Up to a quarter are those with the most credit. Nodes that still tie are folded together.
 - A node's credit is its time, less a toll at each pruning, and never below 0. The toll is the credit of the first node that doesn't fit in that quarter.
 - Folded time is never unfolded. If a pruned branch is sampled again, its new node holds only the new time.
-- TREE's `limit` counts functions' nodes, and not `<folded>` rows. What it leaves out is shown as folded, in that reply only. It folds all the nodes that tie at the limit, so its reply can be a single `<folded>` row.
+- TREE's `limit` counts functions' nodes, and not `<folded>` rows. What it leaves out is shown as folded, in that reply only. It folds all the nodes that tie at the limit, so without a name its reply can be a single `<folded>` row. With a name, the top row is always kept.
+- A function's TREE starts at its outermost call in each stack, by rule 2. Its recursive calls are rows further down, with their own time.
+- The top row of a function's TREE has the same total as in TOP, by rule 5. The time of its calls that pruning removed is in the `<folded>` row at depth 1.
 - Rows that tie are in order of name, as are releases. TOP leaves out a function whose measure is 0.
 - DIFF rounds each rate down, and then subtracts. A function that a release never sampled costs 0 there.
 - A function can't be named `<folded>` or `<root>`, or have control characters in its name.
@@ -36,7 +40,7 @@
 - Refused time is the same in REGRESSIONS as in DIFF, so it includes refused batches that weren't metered.
 - A sender that's refused its names or its connection sends no batch, so it adds no refused time.
 - A release stays until it's dropped. If it's then sent another batch, it starts from nothing.
-- When releases and senders' names have filled the memory, batches are refused, but reports and DROP still work. A batch is refused unless there's room for the most that it's estimated to need, and for a report after that. So a large batch, or one that uses many names, is refused sooner than a small one. Names that it doesn't use add nothing to what it needs. A batch that uses tens of thousands of functions may need more if it's metered.
+- When releases and senders' names have filled the memory, batches are refused, but reports and DROP still work. A batch is refused unless there's room for the most that it's estimated to need, and for a report after that. So a large batch, or one that uses many names, is refused sooner than a small one. Names that it doesn't use add nothing to what it needs. A batch that uses tens of thousands of functions may need more. If it isn't metered, only those that are new to its release count toward that.
 - Free memory drifts by a megabyte or two. So a batch that's only just refused may be taken a moment later, though nothing was dropped.
 - NAMES is refused unless it leaves room for any report, and for a metered batch of 5,000 frames that uses 128 KiB of names. That goes for a table of any size, even when it's releases that have filled the memory. Senders that already have their room keep it.
 - Names take their room as they arrive, so a NAMES that's refused in the end can get a large batch refused meanwhile.
