@@ -39,12 +39,12 @@ pub fn SenderNames.push(edit self, take name: FunctionName) {
 
 pub data NamesUsed { count: Int = 0, bytes: Int = 0 }
 
-// The names that are in these samples, counting each id once.
-pub fn SenderNames.used_by(self, sent: [Sample]) -> NamesUsed {
+// The names that are in these samples and pass `is_counted`, counting each id once.
+pub fn SenderNames.used_by(self, sent: [Sample], is_counted: fn(Str) -> Bool) -> NamesUsed {
   var seen = BitSet(), used = NamesUsed {}
   for sample in sent {
     for id in sample.stack {
-      if seen.add(id) {
+      if seen.add(id) and is_counted(@names[id]) {
         used.count += 1
         used.bytes += @names[id].size
       }

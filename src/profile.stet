@@ -162,6 +162,11 @@ pub fn Profile.callers(self, function: FunctionId) -> Callers {
   Callers { folded: @cost(function).total - known.values().sum(), known }
 }
 
+// What a function spends its time on, wherever it was called from.
+pub fn Profile.tree_of(self, function: FunctionId) -> Node {
+  @root.starting_at(function, @cost(function).total)
+}
+
 // **Tiny branches,** in one statement: the most that the tree can lack of a path's time.
 pub proof fn only_tiny_branches_are_lost(profile: Profile, path: List<FunctionId>) {
   spec lost = sent_under(profile.history, path) - tree.total_at(profile.root, path)

@@ -13,8 +13,8 @@ const bytes_per_node = 200       // To build a node, rank it and keep it through
 const copies_per_name = 8        // One sent, two kept, and the runtime's copies of those.
 const bytes_for_rows = 24 << 20  // To pick and write a report's rows, with the longest names.
 
-// A metered batch of many functions peaks later, while its rows are committed. test/metered.py
-// tries these estimates.
+// A batch of many functions peaks later, while their rows are committed. test/metered.py and
+// test/new_names.py try these estimates.
 const bytes_per_slot = 560        // A function's place in the meter and the names, with copies.
 const bytes_held_per_frame = 140  // What building the tree hasn't given back by then.
 
@@ -72,9 +72,19 @@ pub fn State.refused_ms(self, name: Str) -> Int {
 // The memory that it may take to merge a batch, and then still answer any report.
 pub fn State.memory_needed(self, batch: Batch, sender: SenderNames) -> Int {
   frames = batch.samples.sum(sample => sample.stack.size)
-  used = sender.used_by(batch.samples)
+  used = sender.used_by(batch.samples, _ => true)
   to_merge = @memory_for(frames, used.bytes)
-  if batch.requests is none { to_merge } else { max(to_merge, memory_to_meter(frames, used)) }
+  var to_commit = memory_to_commit(frames, used)
+
+  // An unmetered batch has rows only for its new names. Look for those only if it could matter.
+  if to_commit > to_merge
+      and batch.requests is none
+      and @releases.get(batch.release) is some(known) {
+    added = sender.used_by(batch.samples, name => known.names.id(name) is none)
+    to_commit = memory_to_commit(frames, added)
+  }
+
+  max(to_merge, to_commit)
 }
 
 // The memory that senders' names have to leave, for a small batch and any report.
@@ -88,7 +98,7 @@ fn State.memory_for(self, frames: Int, name_bytes: Int) -> Int {
 }
 
 // No report runs during a commit, and most of this comes back after it, so it can use their room.
-fn memory_to_meter(frames: Int, used: NamesUsed) -> Int {
+fn memory_to_commit(frames: Int, used: NamesUsed) -> Int {
   var slots = 1
   while slots < used.count { slots *= 2 }  // Tables grow by doubling.
   frames * bytes_held_per_frame + slots * bytes_per_slot + used.bytes * copies_per_name

@@ -48,6 +48,23 @@ test "the room that senders' names leave is enough for a small batch that's mete
   expect state.memory_needed(batch, sender) <= state.memory_to_keep_free() - bytes_of_drift
 }
 
+test "an unmetered batch is charged for its new functions as a metered one is, and for no others" {
+  var sender = SenderNames(), state = State(2)
+  for id in 0..33_000 { sender.push("{id}") }
+  sent = List.filled_by(33_000, id => Sample { count: 1, stack: [u32(id)] })
+  batch = Batch { release: "v1", period: 1, window: 1, samples: sent }
+  metered = Batch { ..batch, requests: 1 }
+  to_merge = state.memory_for(sent.size, sender.names.sum(name => name.size))
+  to_commit = state.memory_needed(metered, sender)
+  expect to_commit > to_merge and state.memory_needed(batch, sender) == to_commit
+
+  state.merge(batch, sender)
+  state.merge(Batch { ..batch, release: "v2", samples: [] }, sender)
+  expect state.memory_needed(batch, sender) == to_merge
+  expect state.memory_needed(Batch { ..batch, release: "v2" }, sender) == to_commit
+  expect state.memory_needed(metered, sender) == to_commit
+}
+
 // ## Metering
 
 test "only a metered batch that's accepted reaches the meter" {

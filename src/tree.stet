@@ -211,6 +211,47 @@ pub fn Node.add_callers(self, function: FunctionId, caller: FunctionId?, edit ti
   }
 }
 
+// ## One function's tree
+
+// Returns a tree whose only branch is `function`, with its outermost calls added together. `total`
+// is all of its time. What those calls lack of that was pruned, and is shown as folded.
+pub fn Node.starting_at(self, function: FunctionId, total: Micros) -> Node {
+  var outermost = List<Call>()
+  @list_outermost(function, edit outermost)
+  known = added_up(outermost)
+  top = node_of(known.own, known.folded + total - known.total, 0, known.calls)
+  node_of(0, 0, 0, [Call { function, node: Frozen.of(top) }])
+}
+
+// The search stops at the first call on each path, so that a recursion counts once.
+fn Node.list_outermost(self, function: FunctionId, edit found: List<Call>) {
+  for call in @calls {
+    if call.function == function {
+      found.push(call)
+    } else {
+      call.node.list_outermost(function, edit found)
+    }
+  }
+}
+
+// Adds these calls' branches together, path by path. It takes them all at once, since adding one at
+// a time would copy the children so far for each.
+fn added_up(parts: [Call]) -> Frozen<Node> {
+  if parts.size == 1 { return parts[0].node }
+  var below = List<Call>()
+  for part in parts { below.extend(part.node.calls) }
+  below.sort_by(call => call.function)
+
+  var calls = List<Call>()
+  for run in below.chunks_by(call => call.function) {
+    // allow(may-not-terminate): it goes no deeper than the longest stack.
+    calls.push(Call { function: run[0].function, node: added_up(run) })
+  }
+
+  own = parts.sum(part => part.node.own)
+  Frozen.of(node_of(own, parts.sum(part => part.node.folded), 0, calls))
+}
+
 // ## Pruning
 
 // Heavier nodes rank higher, and then shallower ones. So a node always outranks its children, and a

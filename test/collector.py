@@ -44,6 +44,15 @@ class Client:
         self.socket.close()
 
 
+# A client that has named this many functions, each by its number padded to `size`.
+def connect(count, size):
+    client = Client()
+    for start in range(0, count, 100_000):
+        names = [f"{i:0{size}}" for i in range(start, min(start + 100_000, count))]
+        assert client.send(f"NAMES {len(names)}", *names) == ["OK", str(start + len(names))]
+    return client
+
+
 def table(sender, count, size):
     return [f"NAMES {count}", *(f"{sender}-{i}".rjust(size, "x") for i in range(count))]
 

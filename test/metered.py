@@ -2,17 +2,9 @@
 # Sends large metered batches to the built server, with little memory to spare.
 import random
 
-from collector import Client, running
+from collector import Client, connect, running
 
 rng = random.Random(1)
-
-
-def connect(count, size):
-    client = Client()
-    for start in range(0, count, 100_000):
-        names = [f"{i:0{size}}" for i in range(start, min(start + 100_000, count))]
-        assert client.send(f"NAMES {len(names)}", *names) == ["OK", str(start + len(names))]
-    return client
 
 
 # Stacks of ten frames, which between them have each function this many times.

@@ -1,0 +1,46 @@
+#!/usr/bin/env python3
+# Sends unmetered batches with many short names to a built server that has little memory.
+from collector import connect, running
+
+
+def pairs(start, end):
+    return [[i, i + 1] for i in range(start, end, 2)]
+
+
+def new_names_are_refused(count):
+    client = connect(count, 6)
+    assert client.batch("v1", []) == ["OK", "0", "1000"]
+    assert client.batch("v1", pairs(0, count), period=1, window=700)[:2] == ["ERR", "out_of_memory"]
+    assert client.send("DIFF v1 v1 own 1") == "OK 0 0 0 refused 700 700".split()
+    assert client.send("CALLERS v1 9 000000")[:2] == ["ERR", "no_function"]
+
+
+def known_names_are_taken():
+    client = connect(132_000, 6)
+    for start in range(0, 132_000, 12_000):
+        assert client.batch("v1", pairs(start, start + 12_000))[0] == "OK"
+    assert client.batch("v1", pairs(0, 132_000)) == ["OK", "1320000", "12000"]
+
+
+def largest_batch(functions, name_size):
+    stacks = [[i % functions for i in range(at, at + 10)] for at in range(0, 1_000_000, 10)]
+    assert connect(functions, name_size).batch("v1", stacks) == ["OK", "1000000", "1000"]
+
+
+# Each of these was once let in, and then reset with no reply.
+for count, max_nodes, memory in [
+    (132_000, "100000", "128M"),
+    (200_000, "100000", "156M"),
+    (132_000, "2", "110M"),
+    (66_000, "2", "66M"),
+]:
+    with running("--max-nodes", max_nodes, STET_MEMORY=memory):
+        new_names_are_refused(count)
+
+with running(STET_MEMORY="200M"):
+    known_names_are_taken()
+
+# These are the limits that README.md gives.
+for functions, size, memory in [(131_072, 6, "400M"), (200_000, 6, "440M"), (200_000, 335, "1300M")]:
+    with running(STET_MEMORY=memory):
+        largest_batch(functions, size)
