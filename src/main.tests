@@ -84,6 +84,9 @@ test "a request that can't be read ends the connection, and counts for nothing" 
       ("BATCH v1 10 10 1\n1 0 1\n", :bad_id),
       ("TOP v1 hot 10\n", :bad_measure),
       ("TOP v1 own 1001\n", :bad_number),
+      ("TREE v1 10 <folded>\n", :bad_name),
+      ("TREE v1 0 encode\n", :bad_number),
+      ("TREE v1\n", :bad_request),
       ("REGRESSIONS v1 v2 hot 10\n", :bad_measure),
       ("REGRESSIONS v1 v2 own 1001\n", :bad_number),
       ("REGRESSIONS v1 v2 own\n", :bad_request),
@@ -268,6 +271,77 @@ test "a tree is shown heaviest first, and what doesn't fit is shown folded" with
     expect send("r", "TREE v1 9\n") == whole
     expect send("r", "TREE v1 2\n") == "OK 3 15 10\n0 1 15 main\n1 9 9 print\n1 5 5 <folded>\n"
     expect send("r", "TREE v1 9\n") == whole
+  })
+}
+
+test "a tree can start at one function, wherever that was called from" with scenarios {
+  with_server(max_nodes: 100_000, () => {
+    expect send("a", "NAMES 8\nmain\napi\ncron\nencode\nescape\nalloc\nwrite all\nunused\n")
+      == "OK 8\n"
+    lines = "500 0 1\n10 0 1 3\n30 0 1 3 4\n40 0 1 3 5\n5 0 2 3\n20 0 2 3 4 5\n7 0 2 6\n"
+    expect send("a", "BATCH v1 1 1000 7\n{lines}") == "OK 612 1000\n"
+    before = every_report("encode escape alloc")
+    expect send("a", "TREE v1 10 encode\n")
+      == "OK 4 612 1000\n0 15 105 encode\n1 30 50 escape\n2 20 20 alloc\n1 40 40 alloc\n"
+    expect send("a", "TREE v1 2 encode\n")
+      == "OK 4 612 1000\n0 15 105 encode\n1 30 50 escape\n2 20 20 <folded>\n1 40 40 <folded>\n"
+    expect send("a", "TREE v1 1 encode\n") == "OK 2 612 1000\n0 15 105 encode\n1 90 90 <folded>\n"
+    expect send("a", "TREE v1 10 alloc\n") == "OK 1 612 1000\n0 60 60 alloc\n"
+    expect send("a", "TREE v1 10 write all\n") == "OK 1 612 1000\n0 7 7 write all\n"
+    whole = "OK 4 612 1000\n0 0 612 main\n1 500 580 api\n2 80 80 <folded>\n1 32 32 <folded>\n"
+    expect send("a", "TREE v1 2\n") == whole and send("a", "TREE v1 2 main\n") == whole
+    expect every_report("encode escape alloc") == before
+
+    // The two children now tie.
+    expect send("a", "BATCH v1 10 500 1 9\n1 3 5\n") == "OK 622 1500\n"
+    expect send("a", "TREE v1 10 encode\n")
+      == "OK 4 622 1500\n0 15 115 encode\n1 50 50 alloc\n1 30 50 escape\n2 20 20 alloc\n"
+    expect send("a", "TREE v1 2 encode\n") == "OK 2 622 1500\n0 15 115 encode\n1 100 100 <folded>\n"
+
+    expect send("a", "TREE v1 10 unused\n") == Rejection.no_function.reply()
+    expect send("a", "TREE nope 10 encode\n") == Rejection.no_release.reply()
+    reply = write_bytes("a", "TREE v1 10 <folded>\n", 1s)
+    expect reply.bytes() == Rejection.bad_name.reply() and reply.is_closed()
+  })
+}
+
+test "a recursive function's tree counts each sample once" with scenarios {
+  with_server(() => {
+    name_functions("a", "main walk visit")
+    _ = send("a", "BATCH v1 1 10 3\n1 0 1\n2 0 1 1\n4 1 2 1\n")
+    expect send("r", "TREE v1 9 walk\n")
+      == "OK 4 7 10\n0 1 7 walk\n1 0 4 visit\n2 4 4 walk\n1 2 2 walk\n"
+  })
+}
+
+test "a function's tree has all of its time, even if all of its nodes were pruned" with scenarios {
+  with_server(() => {
+    name_functions("a", "main malloc a b c d")
+    _ = send("a", "BATCH v1 1 10 4\n50 0 2 1\n2 0 3 1\n2 0 4 1\n2 0 5 1\n")
+    expect send("r", "TREE v1 9 malloc\n") == "OK 2 56 10\n0 50 56 malloc\n1 6 6 <folded>\n"
+    expect send("r", "TREE v1 9 b\n") == "OK 2 56 10\n0 0 2 b\n1 2 2 <folded>\n"
+  })
+}
+
+test "a function's tree never shows part of a batch" with scenarios {
+  with_server(() => {
+    batch = "BATCH v1 1 1 2\n1 0 1 2\n2 1 2\n"
+    for host in ["a", "b"] { name_functions(host, "main parse read") }
+    _ = send("a", batch)
+    (_, _, seen) = simulate(
+      only: [],
+      () => tasks.all(
+        () => {
+          _ = send("a", batch[..batch.size - 4])
+          send("a", batch[batch.size - 4..])
+        },
+        () => send("b", batch),
+        () => List.filled_by(3, _ => send("r", "TREE v1 9 parse\n")),
+      ),
+    )
+    replies = [1, 2, 3].map(n => "OK 2 {3 * n} {n}\n0 0 {3 * n} parse\n1 {3 * n} {3 * n} read\n")
+    expect seen.all(reply => replies.has(reply))
+    expect send("r", "TREE v1 9 parse\n") == replies[2]
   })
 }
 

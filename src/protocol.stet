@@ -13,7 +13,7 @@ pub type Measure = own | total
 pub type Query =
   | releases
   | top(release: ReleaseName, measure: Measure, limit: RowLimit)
-  | tree(release: ReleaseName, limit: RowLimit)
+  | tree(release: ReleaseName, limit: RowLimit, function: FunctionName?)
   | callers(release: ReleaseName, limit: RowLimit, function: FunctionName)
   | diff(before: ReleaseName, after: ReleaseName, measure: Measure, limit: RowLimit)
   | regressions(before: ReleaseName, after: ReleaseName, measure: Measure, limit: RowLimit)
@@ -47,7 +47,10 @@ pub fn parse_request(line: [u8]) -> Request {
     ["RELEASES"] => :query(:releases)
     ["TOP", release, measure, limit] =>
       :query(:top(parse_release(release), parse_measure(measure), parse_row_limit(limit)))
-    ["TREE", release, limit] => :query(:tree(parse_release(release), parse_row_limit(limit)))
+    ["TREE", release, limit, ..] => {
+      function = if words.size > 3 { some(parse_name(words[3..].join(" "))) } else { none }
+      :query(:tree(parse_release(release), parse_row_limit(limit), function))
+    }
     ["CALLERS", release, limit, _, ..] => {
       function = parse_name(words[3..].join(" "))  // A name may have spaces.
       :query(:callers(parse_release(release), parse_row_limit(limit), function))

@@ -28,6 +28,14 @@ test "a batch may end with a count of requests, and with nothing else" {
   expect parse_request("BATCH v1 2 3 4 {word} 1") fails :bad_request
 }
 
+test "TREE reads a name as CALLERS does" {
+  name = each("f", " operator  new ", "f".repeat(4_096))
+  expect parse_request("TREE v1 9 {name}") is :query(:tree(_, 9, some(said))) and said == name
+  expect parse_request("TREE v1 9") is :query(:tree(_, 9, none))
+  bad = each("", "<root>", "a\tb", "f".repeat(4_097))
+  expect parse_request("{each("TREE", "CALLERS")} v1 {each(0, 9)} {bad}") fails :bad_name
+}
+
 test "a line has to be UTF-8" {
   expect parse_name([0x66, 0xff]) fails :bad_name
   expect parse_request(concat(["CALLERS v1 9 ", [0xff]])) fails :bad_request

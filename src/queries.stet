@@ -13,7 +13,7 @@ pub fn run(state: State, query: Query) -> Text {
   match query {
     :releases => releases(state)
     :top(name, measure, limit) => top(state.release(name), measure, limit)
-    :tree(name, limit) => outline(state.release(name), limit)
+    :tree(name, limit, function) => outline(state.release(name), function, limit)
     :callers(name, limit, function) => callers(state.release(name), function, limit)
     :diff(before, after, measure, limit) => {
       warning = refused_times(state.refused_ms(before), state.refused_ms(after))
@@ -41,10 +41,16 @@ fn top(release: Release, measure: Measure, limit: Size) -> Text {
 }
 
 // Shows the heaviest nodes. The rest are folded for this reply, so that its rows still add up.
-fn outline(release: Release, limit: Size) -> Text {
+fn outline(release: Release, function: Text?, limit: Size) -> Text {
   profile = release.profile
+  shown = if function is some(name) {
+    profile.tree_of(release.names.id(name) else fail Rejection.no_function).pruned(limit)
+  } else {
+    profile.root.pruned(limit)
+  }
+
   var rows = List<Row>()
-  list_children(profile.root.pruned(limit), 0, release.names, edit rows)
+  list_children(shown, 0, release.names, edit rows)
   listing(rows, [profile.root.total, profile.observed_ms])
 }
 

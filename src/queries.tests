@@ -126,6 +126,22 @@ fn rows_below(branches: [Branch], parent: Branch) -> List<Text> {
   rows
 }
 
+// One function's tree. Each path is cut to begin at its first call of the function, and equal paths
+// are added up. The top has all of the function's time, whatever was pruned.
+fn branches_from(branches: [Branch], function: Function, total: Int) -> List<Branch> {
+  var added: List<Branch> = [Branch { path: [function], own: 0, total }]
+  for branch in branches {
+    start = branch.path.find(function) else continue
+    path = branch.path[start..]
+    at = added.find_where(it => it.path == path) else added.size
+    if at == added.size { added.push(Branch { path, own: 0, total: 0 }) }
+    added[at].own += branch.own
+    if at > 0 { added[at].total += branch.total }
+  }
+
+  added
+}
+
 // ## The comparisons
 
 test "TOP matches the model, however much is pruned" (batches: Batches) {
@@ -231,6 +247,52 @@ test "TREE and RELEASES match the model's tree, however much is pruned" (batches
   for limit in [1, 2, 5, 1_000] {
     rows = rows_below(heaviest(branches, limit), Branch { path: [], own: 0, total: cpu })
     expect ask(collected, "TREE v1 {limit}") == ["OK {rows.size} {cpu} {observed(batches)}"] + rows
+  }
+}
+
+test "a function's TREE matches the model's tree, however much is pruned" (batches: Batches) {
+  max_nodes = each(2, 7, 30, 100_000)
+  var collected = State(max_nodes)
+  send(edit collected, "v1", batches)
+  branches = branches_of(batches, max_nodes)
+  summary = "{time_where(batches, _ => true)} {observed(batches)}"
+  for function in Function.all {
+    total = time_of(batches, function, "total")
+    if total == 0 {
+      expect ask(collected, "TREE v1 9 {function.name}") fails :no_function
+      continue
+    }
+
+    added = branches_from(branches, function, total)
+    for limit in [1, 2, 5, 1_000] {
+      rows = rows_below(heaviest(added, limit), Branch { path: [], own: 0, total })
+      expect ask(collected, "TREE v1 {limit} {function.name}")
+        == ["OK {rows.size} {summary}"] + rows
+    }
+  }
+}
+
+// The sample without the function's callers, if it has the function at all.
+fn Seen.starting_at(self, function: Function) -> Seen? {
+  start = try @stack().find(function)
+  Seen { ..self, outer: @outer[start..] }
+}
+
+test "a function's TREE is that of a release which ran nothing else" (
+  batches: Batches,
+  function: Function,
+) {
+  if time_of(batches, function, "total") == 0 { return }
+  alone = batches.map(sent => {
+    Sent { ..sent, seen: sent.seen.filter_map(seen => seen.starting_at(function)) }
+  })
+
+  var collected = State(100_000)
+  send(edit collected, "v1", batches)
+  send(edit collected, "alone", alone)
+  for limit in [1, 2, 5, 1_000] {
+    expect ask(collected, "TREE v1 {limit} {function.name}")[1..]
+      == ask(collected, "TREE alone {limit}")[1..]
   }
 }
 
