@@ -35,11 +35,13 @@ def largest_requests():
     assert len(top) == 1000 and top[0][1:] == [str(hottest), NAMES[0]]
     assert sum(int(row[0]) for row in client.rows(f"CALLERS v1 1000 {NAMES[0]}")) == hottest
     assert sum(int(row[1]) for row in client.rows("TREE v1 1000")) == cpu
+    assert sum(int(row[1]) for row in client.rows(f"TREE v1 1000 {NAMES[0]}")) == hottest
     assert len(client.rows("DIFF v1 v2 total 1000")) == 1000
 
     assert client.batch("deep", [[0] * 1024]) == ["OK", "10", "1000"]
     assert client.rows("TOP deep total 9") == [["10", "10", NAMES[0]]]
     assert client.rows("TREE deep 1000")[-1] == ["1000", "10", "10", "<folded>"]
+    assert client.rows(f"TREE deep 1000 {NAMES[0]}") == client.rows("TREE deep 1000")
 
     # A release that knows all the names it can refuses another, and counts none of that batch.
     other = Client()

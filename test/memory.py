@@ -35,6 +35,7 @@ def run_out_of_memory(names, lines):
 
     reader = Client()
     reports = ["TOP large0 total 1000", "TREE large0 1000", f"CALLERS large0 1000 {names[0]}"]
+    reports.append(f"TREE large0 1000 {names[0]}")
     before = [reader.rows(report) for report in reports]
 
     # Smaller batches use up what's left.

@@ -1,0 +1,50 @@
+#!/usr/bin/env python3
+# Asks the built server for one function's TREE, from the largest trees, once its memory is full.
+from collector import Client, connect, running
+
+HOT = "000000"
+
+
+# Each of these has at most `nodes` nodes, nearly all of which have to be added to others.
+def shapes(nodes):
+    chains = range(3, 3 + (nodes - 4) // 2_044)
+    paths = [(3 + i // 1_000, 3 + i % 1_000) for i in range(nodes * 49 // 100)]
+    return {
+        "deep": [[caller, 0, *[i] * 1_022] for caller in (1, 2) for i in chains],
+        "wide": [[caller, 0, *path] for caller in (1, 2) for path in paths],
+        "scattered": [[*path, 0, 3 + i] for i, path in enumerate(paths[: nodes * 33 // 100])],
+    }
+
+
+def send_in_parts(client, release, stacks):
+    step = 50_000 // len(stacks[0])
+    for at in range(0, len(stacks), step):
+        assert client.batch(release, stacks[at : at + step])[0] == "OK"
+
+
+def fill(client):
+    for lines in [5_000, 200]:
+        stacks, taken = [[i] * 10 for i in range(lines)], 0
+        while (reply := client.batch(f"{lines}-{taken}", stacks))[:1] == ["OK"]:
+            taken += 1
+        assert reply[:2] == ["ERR", "out_of_memory"], reply
+
+
+def ask_when_full(nodes):
+    client, sent = connect(nodes // 3, 6), shapes(nodes)
+    for release, stacks in sent.items():
+        send_in_parts(client, release, stacks)
+    assert all(int(row[2]) > 0.98 * nodes for row in client.rows("RELEASES"))
+    fill(client)
+
+    before = client.rows("RELEASES")
+    for release, stacks in [*sent.items()] * 3:
+        rows = Client().rows(f"TREE {release} 1000 {HOT}")
+        assert rows[0] == ["0", "0", str(10 * len(stacks)), HOT]
+        assert sum(int(row[1]) for row in rows) == 10 * len(stacks)
+    assert client.rows("RELEASES") == before
+
+
+for nodes, memory in [(100_000, "160M"), (500_000, "512M")]:
+    with running("--max-nodes", str(nodes), STET_MEMORY=memory):
+        ask_when_full(nodes)
