@@ -4,7 +4,7 @@ import shared_state
 import tasks
 import server/listener
 import ./names { SenderNames }
-import ./protocol { max_line_size }
+import ./protocol { Query, max_line_size }
 import ./queries
 import ./rejection { Rejection }
 import ./room { Sender }
@@ -59,7 +59,7 @@ fn respond(edit connection: listener.Connection, edit sender: Sender) -> Text {
   claim never uses State.merge except [State.offer]
 
   match protocol.parse_request(connection.read_line(max_line_size)) {
-    :query(query) => shared_state.read(Shared, state => queries.run(state, query))
+    :query(query) => report(query)
     :drop(release) => {
       shared_state.change(Shared, (state, _) => state.drop_release(release))
       "OK\n"
@@ -73,6 +73,20 @@ fn respond(edit connection: listener.Connection, edit sender: Sender) -> Text {
       merge(Batch { release, period, window, samples: received, requests }, sender.table)
     }
   }
+}
+
+// A connection's heap stays large for a while after it has built a wide tree, so a few readers
+// could use up the room for reports. A function's tree gets a heap of its own, which is freed at
+// once.
+fn report(query: Query) -> Text {
+  if query is not :tree(_, _, some(_)) { return ask(query) }
+  tasks.isolated(() => ask(query)) catch tasks.StopReport(stop) {
+    fail listener.EndReason.stopped(stop.reason)
+  }
+}
+
+fn ask(query: Query) -> Text {
+  shared_state.read(Shared, state => queries.run(state, query))
 }
 
 fn read_names(edit connection: listener.Connection, lines: Int, edit sender: Sender) {

@@ -216,7 +216,7 @@ pub fn Node.add_callers(self, function: FunctionId, caller: FunctionId?, edit ti
 // Returns a tree whose only branch is `function`, with its outermost calls added together. `total`
 // is all of its time. What those calls lack of that was pruned, and is shown as folded.
 pub fn Node.starting_at(self, function: FunctionId, total: Micros) -> Node {
-  var outermost = List<Call>()
+  var outermost = List<read Call>()
   @list_outermost(function, edit outermost)
   known = added_up(outermost)
   top = node_of(known.own, known.folded + total - known.total, 0, known.calls)
@@ -224,7 +224,9 @@ pub fn Node.starting_at(self, function: FunctionId, total: Micros) -> Node {
 }
 
 // The search stops at the first call on each path, so that a recursion counts once.
-fn Node.list_outermost(self, function: FunctionId, edit found: List<Call>) {
+fn Node.list_outermost(self, function: FunctionId, edit found: List<read Call>) {
+  from self
+
   for call in @calls {
     if call.function == function {
       found.push(call)
@@ -236,10 +238,13 @@ fn Node.list_outermost(self, function: FunctionId, edit found: List<Call>) {
 
 // Adds these calls' branches together, path by path. It takes them all at once, since adding one at
 // a time would copy the children so far for each.
-fn added_up(parts: [Call]) -> Frozen<Node> {
+fn added_up(parts: [read Call]) -> Frozen<Node> {
   if parts.size == 1 { return parts[0].node }
-  var below = List<Call>()
-  for part in parts { below.extend(part.node.calls) }
+  var below = List<read Call>()
+  for part in parts {
+    for call in part.node.calls { below.push(call) }
+  }
+
   below.sort_by(call => call.function)
 
   var calls = List<Call>()

@@ -1,5 +1,7 @@
 #!/usr/bin/env python3
 # Asks the built server for one function's TREE, from the largest trees, once its memory is full.
+from concurrent.futures import ThreadPoolExecutor
+
 from collector import Client, connect, running
 
 HOT = "000000"
@@ -45,6 +47,22 @@ def ask_when_full(nodes):
     assert client.rows("RELEASES") == before
 
 
+# Each reader's connection once held on to megabytes after its reply, and the later ones were reset.
+def many_readers():
+    client = connect(99_000, 6)
+    send_in_parts(client, "flat", [[1 + i % 2, 0, i] for i in range(99_000)])
+    fill(client)
+
+    readers, query = [Client() for _ in range(60)], f"TREE flat 1000 {HOT}"
+    expected = [["0", "0", "990000", HOT], ["1", "990000", "990000", "<folded>"]]
+    assert [reader.rows(query) for reader in readers[:30]] == [expected] * 30
+    with ThreadPoolExecutor(30) as pool:
+        assert list(pool.map(lambda reader: reader.rows(query), readers[30:])) == [expected] * 30
+
+
 for nodes, memory in [(100_000, "160M"), (500_000, "512M")]:
     with running("--max-nodes", str(nodes), STET_MEMORY=memory):
         ask_when_full(nodes)
+
+with running(STET_MEMORY="160M"):
+    many_readers()
