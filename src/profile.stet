@@ -164,6 +164,9 @@ pub fn Profile.callers(self, function: FunctionId) -> Callers {
 
 // What a function spends its time on, wherever it was called from.
 pub fn Profile.tree_of(self, function: FunctionId) -> Node {
+  // Neither recursion nor pruning makes it look cheaper or dearer than in TOP.
+  claim tree.starts_at(result, @root, function, @cost(function).total)
+
   @root.starting_at(function, @cost(function).total)
 }
 

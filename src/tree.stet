@@ -213,9 +213,33 @@ pub fn Node.add_callers(self, function: FunctionId, caller: FunctionId?, edit ti
 
 // ## One function's tree
 
+// The time that these branches show for `path`, below each outermost call of `function`.
+pub spec fn time_from(calls: [Call], function: FunctionId, path: [FunctionId]) -> Int {
+  calls.sum(call => if call.function == function {
+    total_at(call.node.value, path)
+  } else {
+    time_from(call.node.calls, function, path)
+  })
+}
+
+// `tree` has `function` alone at the top, and each path below has all the time that it has in
+// `whole`.
+pub spec fn starts_at(tree: Node, whole: Node, function: FunctionId, total: Int) -> Bool {
+  tree.total == total
+    and tree.calls is [top]
+    and top.function == function
+    and top.node.total == total
+    and every path: List<FunctionId> {
+      path.is_empty() or total_at(top.node.value, path) == time_from(whole.calls, function, path)
+    }
+}
+
 // Returns a tree whose only branch is `function`, with its outermost calls added together. `total`
 // is all of its time. What those calls lack of that was pruned, and is shown as folded.
 pub fn Node.starting_at(self, function: FunctionId, total: Micros) -> Node {
+  proved require time_in(@calls, function) <= total
+  claim starts_at(result, self, function, total)
+
   var outermost = List<read Call>()
   @list_outermost(function, edit outermost)
   known = added_up(outermost)
@@ -226,8 +250,19 @@ pub fn Node.starting_at(self, function: FunctionId, total: Micros) -> Node {
 // The search stops at the first call on each path, so that a recursion counts once.
 fn Node.list_outermost(self, function: FunctionId, edit found: List<read Call>) {
   from self
+  claim found.sum(it => it.node.total)
+    == (old found).sum(it => it.node.total) + time_in(@calls, function)
+  claim every path: List<FunctionId> {
+    total_in(found, path) == total_in(old found, path) + time_from(@calls, function, path)
+  }
 
-  for call in @calls {
+  for at, call in @calls {
+    invariant found.sum(it => it.node.total)
+      == (old found).sum(it => it.node.total) + time_in(@calls[..at], function)
+    invariant every path: List<FunctionId> {
+      total_in(found, path) == total_in(old found, path) + time_from(@calls[..at], function, path)
+    }
+
     if call.function == function {
       found.push(call)
     } else {
@@ -239,22 +274,86 @@ fn Node.list_outermost(self, function: FunctionId, edit found: List<read Call>) 
 // Adds these calls' branches together, path by path. It takes them all at once, since adding one at
 // a time would copy the children so far for each.
 fn added_up(parts: [read Call]) -> Frozen<Node> {
+  claim result.total == parts.sum(it => it.node.total)
+  claim every path: List<FunctionId> { total_at(result.value, path) == total_in(parts, path) }
+
   if parts.size == 1 { return parts[0].node }
-  var below = List<read Call>()
-  for part in parts {
-    for call in part.node.calls { below.push(call) }
-  }
-
+  var below = children_of(parts)
   below.sort_by(call => call.function)
+  own = parts.sum(it => it.node.own)
+  node = node_of(own, parts.sum(it => it.node.folded), 0, added_by_function(below))
+  proof total_is_below(node)
+  Frozen.of(node)
+}
 
-  var calls = List<Call>()
-  for run in below.chunks_by(call => call.function) {
-    // allow(may-not-terminate): it goes no deeper than the longest stack.
-    calls.push(Call { function: run[0].function, node: added_up(run) })
+fn children_of(parts: [read Call]) -> List<read Call> {
+  claim parts.sum(it => it.node.total)
+    == parts.sum(it => it.node.own)
+      + parts.sum(it => it.node.folded)
+      + result.sum(it => it.node.total)
+  claim every path: List<FunctionId> {
+    path.is_empty() or total_below(result, path) == total_in(parts, path)
   }
 
-  own = parts.sum(part => part.node.own)
-  Frozen.of(node_of(own, parts.sum(part => part.node.folded), 0, calls))
+  var children = List<read Call>()
+  for at, part in parts {
+    invariant parts[..at].sum(it => it.node.total)
+      == parts[..at].sum(it => it.node.own)
+        + parts[..at].sum(it => it.node.folded)
+        + children.sum(it => it.node.total)
+    invariant every path: List<FunctionId> {
+      path.is_empty() or total_below(children, path) == total_in(parts[..at], path)
+    }
+
+    spec before = children
+    for done, call in part.node.calls {
+      invariant children.sum(it => it.node.total)
+        == before.sum(it => it.node.total) + part.node.calls[..done].sum(it => it.node.total)
+      invariant every path: List<FunctionId> {
+        total_below(children, path)
+          == total_below(before, path) + total_below(part.node.calls[..done], path)
+      }
+
+      children.push(call)
+    }
+
+    proof total_is_below(part.node.value)
+  }
+
+  children
+}
+
+// Returns one call for each function in these, which are sorted by function.
+fn added_by_function(parts: [read Call]) -> List<Call> {
+  proved require every later in 0..parts.size {
+    every earlier in 0..later { parts[earlier].function <= parts[later].function }
+  }
+
+  claim in_order(result) and result.sum(it => it.node.total) == parts.sum(it => it.node.total)
+  claim every path: List<FunctionId> { total_below(result, path) == total_below(parts, path) }
+
+  var calls = List<Call>(), start = 0
+  while start < parts.size {
+    invariant in_order(calls) and every call in calls {
+      every later in parts[start..] { call.function < later.function }
+    }
+
+    invariant calls.sum(it => it.node.total) == parts[..start].sum(it => it.node.total)
+    invariant every path: List<FunctionId> {
+      total_below(calls, path) == total_below(parts[..start], path)
+    }
+
+    function = parts[start].function
+    var end = start + 1
+    while end < parts.size and parts[end].function == function { end += 1 }
+    proof run_is_one_branch(parts, start, end, function)
+
+    // allow(may-not-terminate): it goes no deeper than the longest stack.
+    calls.push(Call { function, node: added_up(parts[start..end]) })
+    start = end
+  }
+
+  calls
 }
 
 // ## Pruning
