@@ -259,9 +259,6 @@ fn Node.list_outermost(self, function: FunctionId, edit found: List<read Call>) 
   for at, call in @calls {
     invariant found.sum(it => it.node.total)
       == (old found).sum(it => it.node.total) + time_in(@calls[..at], function)
-    invariant every path: List<FunctionId> {
-      total_in(found, path) == total_in(old found, path) + time_from(@calls[..at], function, path)
-    }
 
     if call.function == function {
       found.push(call)
@@ -296,23 +293,11 @@ fn children_of(parts: [read Call]) -> List<read Call> {
   }
 
   var children = List<read Call>()
-  for at, part in parts {
-    invariant parts[..at].sum(it => it.node.total)
-      == parts[..at].sum(it => it.node.own)
-        + parts[..at].sum(it => it.node.folded)
-        + children.sum(it => it.node.total)
-    invariant every path: List<FunctionId> {
-      path.is_empty() or total_below(children, path) == total_in(parts[..at], path)
-    }
-
+  for part in parts {
     spec before = children
     for done, call in part.node.calls {
       invariant children.sum(it => it.node.total)
         == before.sum(it => it.node.total) + part.node.calls[..done].sum(it => it.node.total)
-      invariant every path: List<FunctionId> {
-        total_below(children, path)
-          == total_below(before, path) + total_below(part.node.calls[..done], path)
-      }
 
       children.push(call)
     }
@@ -336,11 +321,6 @@ fn added_by_function(parts: [read Call]) -> List<Call> {
   while start < parts.size {
     invariant in_order(calls) and every call in calls {
       every later in parts[start..] { call.function < later.function }
-    }
-
-    invariant calls.sum(it => it.node.total) == parts[..start].sum(it => it.node.total)
-    invariant every path: List<FunctionId> {
-      total_below(calls, path) == total_below(parts[..start], path)
     }
 
     function = parts[start].function

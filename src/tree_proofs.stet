@@ -227,6 +227,7 @@ proof fn cutoff_is_exact(ranks: [Rank], at: Int) {
   claim every cutoff: Rank {
     (ranks.count(it => it > cutoff) < ranks.size - at) == (cutoff >= ranks[at])
   } by {
+    // A lower cutoff lets in every rank from `at` on, which is too many.
     if cutoff < ranks[at] {
       prove ranks[at..].count(it => it > cutoff) == ranks.size - at
     }
