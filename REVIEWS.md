@@ -16,3 +16,21 @@ README.md or NOTES.md names each of these gaps. All were seen, and could hurt a 
 - **Refused batches can make a release look cheaper.** When memory is short or a release's names are full, its idle and small batches still count while others are refused. The sender is told, but a reader of DIFF isn't.
 - **A sender that closes without reading its replies can lose batches.** Of 5,000 that were sent that way, 430 counted. All counted when it closed only its sending side, and read to the end.
 - **Anyone who can reach the port can DROP a release, a batch that's sent again counts twice, and a restart loses everything.**
+
+## 2027-01-06, after TREE took a name
+Read the code and its claims, and ran the built server. About 61,000 replies agreed with a model written afresh, with odd names, recursion, ties, mixed rates and the largest numbers. On pruned trees that covered TOP, DIFF, REGRESSIONS and the sums of a function's TREE. Also tried requests cut short, CRLF, pipelining, the largest batches, 50 senders or readers at once, the largest trees on a full server, random mixes of requests at limits of 128 to 512 MB, and batches that only just fit. No report had a wrong number.
+
+### Bugs
+1. **A metered batch that adds many functions to a large release can be reset, and readers aren't told that it's missing.** Start with `STET_MEMORY=140M` and `--max-nodes 20000`. On one connection, name 196,608 functions, `000000` to `196607`, in two requests. Send `BATCH v 1 1000 4096 5` 32 times, with the lines `1 0` to `1 131071` among them, and read each `OK`. Then send `BATCH v 1 700 65536 5`, with the lines `1 131072` to `1 196607`.
+   - It should be taken, as it is at 146M. Or it should get `ERR out_of_memory`, with DIFF and REGRESSIONS then ending in `refused 700 700`, as at 134M. That's rule 9 in NOTES.md. The exception for batches that are still arriving and unread replies doesn't apply, since this batch had all arrived and the server had nothing else to do.
+   - The connection was reset with no reply. `DIFF v v own 1` gave `OK 0 4096 4096`, and REGRESSIONS showed no refused time either. A new connection that sent the names and the batch again was reset too. The server kept its earlier data.
+   - It happened in every run at 140M, and at limits from 136M to 144M. It was also seen at 256M with other releases filling the memory, and with `--max-nodes` of 1,000 and 50,000. It wasn't seen with the default `--max-nodes`, or with unmetered batches.
+
+### For the owner to decide
+All were seen, and README.md or NOTES.md allows each. The gaps that the owner settled after the first review aren't repeated.
+- **A function's TREE can hide the call that takes nearly all of its time.** With the default flags, send 60,000 stacks `main hN encode escape` with one sample each, a different `hN` in each, and 1,000 samples of `main encode alloc`. `TREE v 10 encode` shows `alloc` with 1,000, `<folded>` with 60,000, and no `escape`, which TOP ranks first. Each of its branches was tiny, though together they're 98% of the release. `TREE v 10 escape` gives it no own time, where TOP gives 60,000, which is the open question in NOTES.md.
+- **At README.md's least memory for `--max-nodes 500000`, one release fills the server before it's ever pruned.** At 192M, one sender sent 1,000 batches of 100 new stacks of 25 frames. All but the first 64 were refused, with the tree at 153,664 nodes and the process using 17 MB. At 256M all were taken.
+- **A sender that can't get in adds no refused time.** Once releases had filled the memory, even `NAMES 1` was refused, and DIFF gave no warning. So a host that restarts then goes missing from its release, unknown to readers.
+- **Senders can take every connection.** At 128M, with 64 senders of one name each, a reader's RELEASES and DROP got `ERR busy`.
+- **Clients that act at once can be reset, even if none is slow.** On a full server at 256M, 50 readers each asked for 1,000 rows with the longest names, and read at once. About 30 were reset. On a full one at 128M, so was one of 50 of the largest batches, which added no refused time.
+- **A function with very many callees slows every batch that passes through it.** 1,000 batches of one sample took 0.08 seconds when it had 1,000 callees, 1.5 with 20,000, and 20 with 99,000. Few real programs have such a function.
