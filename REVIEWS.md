@@ -34,3 +34,23 @@ All were seen, and README.md or NOTES.md allows each. The gaps that the owner se
 - **Senders can take every connection.** At 128M, with 64 senders of one name each, a reader's RELEASES and DROP got `ERR busy`.
 - **Clients that act at once can be reset, even if none is slow.** On a full server at 256M, 50 readers each asked for 1,000 rows with the longest names, and read at once. About 30 were reset. On a full one at 128M, so was one of 50 of the largest batches, which added no refused time.
 - **A function with very many callees slows every batch that passes through it.** 1,000 batches of one sample took 0.08 seconds when it had 1,000 callees, 1.5 with 20,000, and 20 with 99,000. Few real programs have such a function.
+
+## 2027-01-06, where the last review didn't look
+Read the code and its claims, and ran the built server, looking mostly at connections that stay open for a long time. About 80,000 replies to CALLERS, RELEASES and TREE, with and without a name, agreed row for row with a model of the pruning rule in NOTES.md, over 4,400 prunings. REGRESSIONS listed nothing in 600 comparisons of the same code, sampled by chance at one rate or two. Both timeouts held on the real clock. Also tried 1,500 releases made and dropped, 20,000 connections cut off in a NAMES, senders that pause in a batch, names that look like HTTP or commands, the limits on releases, lines and bytes of names, long pipelines, and stopping while busy. With unfinished batches using up the memory, the releases' sums still matched what their senders had been told. No report had a wrong number.
+
+### Bugs
+1. **When senders add names between their batches, reports on a full server are reset.** Start with `STET_MEMORY=256M` and the default flags. Send one request at a time, and read each reply.
+   - The input:
+     1. One connection names 1,000 functions of 4,096 bytes, sends the release `long` one sample of each, and closes.
+     2. 120 senders connect, and each names `main`. One more connection names `f0` to `f399`. All of these stay connected.
+     3. In each of 50 rounds, each sender in turn sends `BATCH v 1 1000 2000`, and then `NAMES 20`. The batch's line `i`, counting from 0, has a count of 1 and then function 0, `1 + i % 50` times. The names are the round's number, padded with zeros to 20, 40 and so on up to 400 bytes. Every reply is `OK`.
+     4. The other connection sends one batch each to `r0`, `r1` and so on, until one gets `ERR out_of_memory`, as `r73` did. It has 400 lines, and line `i` has a count of 1 and then function `i`, 25 times.
+     5. A new connection asks for `TOP long own 1000`.
+   - It should get its 1,000 rows. Rule 8 in NOTES.md says that reports still work however many names senders offer, and README.md tells senders to send more whenever they meet new functions. No batch was still arriving and no reply was unread, so that exception doesn't apply.
+   - The connection was reset with no reply, in all four runs. So was `TREE long 1000`. Both were reset again after 30 seconds in which nobody sent anything, and worked once the senders had closed. Small reports and DROP still worked, and refused batches were still counted.
+   - The same happened at 512M with 240 senders, and at 1G with 480. At 1G even `RELEASES` was reset, in all three runs. At each of the three limits, the reports worked if the senders sent the same names before their first batch.
+
+### For the owner to decide
+Both were seen. The last review's gaps aren't repeated.
+- **A sender that writes a long backlog before it reads loses the rest of it.** README.md says that you can send more without waiting, and gives no limit. 20,000 batches of 100 lines, sent that way, all counted. With 30,000, both sides waited for a minute, and then the connection was reset. 16,048 had counted, the sender could read only 16,042 replies, and DIFF gave no warning. That's the server library's timeout for a client that doesn't read, which neither README.md nor NOTES.md mentions.
+- **Generated names can close a release to every process that starts later.** Each process sent 9,000 samples of `main work`, and one sample in each of 1,000 functions with names of its own, as generated code can have. From the 200th on, each got `too_many_functions`, so its time in `work` wasn't counted either. That's README.md's limit, and it adds refused time, but only dropping the whole release frees its names.
