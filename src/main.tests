@@ -323,6 +323,28 @@ test "a function's tree has all of its time, even if all of its nodes were prune
   })
 }
 
+test "pruning doesn't turn a function's own time into time in callees" with scenarios {
+  with_server(max_nodes: 6, () => {
+    expect send("a", "NAMES 6\nmain\napi\ncron\nadmin\nmalloc\nparse\n") == "OK 6\n"
+    expect send("a", "BATCH v 1 1000 3\n50 0 1 4\n3 0 2 4\n2 0 3 4\n") == "OK 55 1000\n"
+    expect send("a", "TREE v 10 malloc\n") == "OK 1 55 1000\n0 55 55 malloc\n"
+    expect send("a", "TREE v 10\n")
+      == "OK 4 55 1000\n0 0 55 main\n1 0 50 api\n2 50 50 malloc\n1 5 5 <folded>\n"
+
+    // The own time of parse's recursive call belongs to a row further down.
+    expect send("a", "BATCH w 1 1000 4 7\n50 0 1 5\n3 0 2 5\n2 0 2 5 5\n4 0 3 5 4\n")
+      == "OK 59 1000\n"
+    expect send("a", "TREE w 10 parse\n") == "OK 2 59 1000\n0 53 59 parse\n1 6 6 <folded>\n"
+    expect send("a", "TOP w own 10\n") == "OK 2 59 1000\n55 59 parse\n4 4 malloc\n"
+    expect send("a", "TREE w 10 malloc\n") == "OK 1 59 1000\n0 4 4 malloc\n"
+
+    expect send("a", "BATCH w 10 1000 1\n1 0 1 5 4\n") == "OK 69 2000\n"
+    expect send("a", "TREE w 10 parse\n")
+      == "OK 3 69 2000\n0 53 69 parse\n1 10 10 malloc\n1 6 6 <folded>\n"
+    expect send("a", "TREE w 1 parse\n") == "OK 2 69 2000\n0 53 69 parse\n1 16 16 <folded>\n"
+  })
+}
+
 test "a function's tree never shows part of a batch" with scenarios {
   with_server(() => {
     batch = "BATCH v1 1 1 2\n1 0 1 2\n2 1 2\n"
