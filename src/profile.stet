@@ -2,7 +2,7 @@
 import ./rejection { Rejection }
 import ./samples {
   FunctionId, Micros, Period, Sample, Window, ids_are_below, time_ending_in, time_in_frames,
-  time_of, time_under, time_with,
+  time_in_outermost, time_of, time_under, time_with,
 }
 import ./tree { Node, TimeByCaller }
 
@@ -18,6 +18,10 @@ spec fn sent_under(history: [Sent], path: [FunctionId]) -> Int {
 
 spec fn sent_in_frames(history: [Sent]) -> Int {
   history.sum(sent => time_in_frames(sent.batch, sent.period, 0))
+}
+
+spec fn sent_in_outermost(history: [Sent], function: FunctionId) -> Int {
+  history.sum(sent => time_in_outermost(sent.batch, sent.period, function))
 }
 
 pub type Profile {
@@ -166,6 +170,9 @@ pub fn Profile.callers(self, function: FunctionId) -> Callers {
 pub fn Profile.tree_of(self, function: FunctionId) -> Node {
   // Neither recursion nor pruning makes it look cheaper or dearer than in TOP.
   claim tree.starts_at(result, @root, function, @cost(function).total)
+
+  // Its own time follows from the samples alone, so pruning can't move any of it to a callee.
+  claim result.calls is [top] and top.node.own == sent_in_outermost(@history, function)
 
   @root.starting_at(function, @cost(function).total)
 }

@@ -127,16 +127,19 @@ fn rows_below(branches: [Branch], parent: Branch) -> List<Text> {
 }
 
 // One function's tree. Each path is cut to begin at its first call of the function, and equal paths
-// are added up. The top has all of the function's time, whatever was pruned.
-fn branches_from(branches: [Branch], function: Function, total: Int) -> List<Branch> {
-  var added: List<Branch> = [Branch { path: [function], own: 0, total }]
+// are added up. The top has the times that were sent, whatever was pruned.
+fn branches_from(branches: [Branch], function: Function, batches: [Sent]) -> List<Branch> {
+  own = time_where(batches, stack => stack.find(function) == stack.size - 1)
+  total = time_of(batches, function, "total")
+  var added: List<Branch> = [Branch { path: [function], own, total }]
   for branch in branches {
     start = branch.path.find(function) else continue
     path = branch.path[start..]
     at = added.find_where(it => it.path == path) else added.size
     if at == added.size { added.push(Branch { path, own: 0, total: 0 }) }
+    if at == 0 { continue }
     added[at].own += branch.own
-    if at > 0 { added[at].total += branch.total }
+    added[at].total += branch.total
   }
 
   added
@@ -263,11 +266,24 @@ test "a function's TREE matches the model's tree, however much is pruned" (batch
       continue
     }
 
-    added = branches_from(branches, function, total)
+    added = branches_from(branches, function, batches)
     for limit in [1, 2, 5, 1_000] {
       rows = rows_below(heaviest(added, limit), Branch { path: [], own: 0, total })
       expect ask(collected, "TREE v1 {limit} {function.name}")
         == ["OK {rows.size} {summary}"] + rows
+    }
+  }
+}
+
+test "pruning never changes the top row of a function's TREE" (batches: Batches) {
+  var whole = State(100_000), pruned = State(each(2, 7, 30))
+  send(edit whole, "v1", batches)
+  send(edit pruned, "v1", batches)
+  for function in Function.all {
+    if time_of(batches, function, "total") == 0 { continue }
+    top = ask(whole, "TREE v1 1000 {function.name}")[1]
+    for limit in [1, 2, 1_000] {
+      expect ask(pruned, "TREE v1 {limit} {function.name}")[1] == top
     }
   }
 }

@@ -75,6 +75,19 @@ pub spec fn time_ending_in(batch: [Sample], period: Period, function: FunctionId
   batch.sum(sample => if sample.stack.last() == function { sample.count * period } else { 0 })
 }
 
+// The time in the samples that end in the outermost call of `function`.
+pub spec fn time_in_outermost(batch: [Sample], period: Period, function: FunctionId) -> Int {
+  batch.sum(sample => if ends_in_outermost(sample.stack, function) {
+    sample.count * period
+  } else {
+    0
+  })
+}
+
+pub spec fn ends_in_outermost(stack: [FunctionId], function: FunctionId) -> Bool {
+  stack.last() == function and not stack[..stack.size - 1].has(function)
+}
+
 pub spec fn ids_are_below(batch: [Sample], bound: Int) -> Bool {
   every sample in batch {
     every function in sample.stack { function < bound }
