@@ -1,7 +1,7 @@
 # Notes
 
 ## Open questions
-- Should the top row of a function's TREE get back the own time that pruning took? For now that's in the `<folded>` row below it, so a function that calls nothing can have such a row. TOP's own time can't stand in, since it includes recursive calls. An exact figure would take another number for each function, which every batch would pay for.
+None.
 
 ## Rules that must always hold
 1. A node's total is its own weight plus its children's, even after pruning.
@@ -19,6 +19,7 @@
 13. An accepted batch that isn't metered changes no number or row in REGRESSIONS. Nor does the order of the metered batches, or how the same samples and requests are split among them.
 14. TREE with a name spends its limit only on that function's tree, however heavy the rest of the release is.
 15. Asking for a report changes nothing.
+16. Pruning never changes the own time or the total in the top row of a function's TREE.
 
 ## Other rules
 - Nothing is saved across a restart.
@@ -31,7 +32,7 @@
 - Folded time is never unfolded. If a pruned branch is sampled again, its new node holds only the new time.
 - TREE's `limit` counts functions' nodes, and not `<folded>` rows. What it leaves out is shown as folded, in that reply only. It folds all the nodes that tie at the limit, so without a name its reply can be a single `<folded>` row. With a name, the top row is always kept.
 - A function's TREE starts at its outermost call in each stack, by rule 2. Its recursive calls are rows further down, with their own time.
-- The top row of a function's TREE has the same total as in TOP, by rule 5. The time of its calls that pruning removed is in the `<folded>` row at depth 1.
+- The top row of a function's TREE has the same total as in TOP, by rule 5. Whatever pruning took that isn't that row's own time is in the `<folded>` row at depth 1, which is left out when it's empty.
 - Rows that tie are in order of name, as are releases. TOP leaves out a function whose measure is 0.
 - DIFF rounds each rate down, and then subtracts. A function that a release never sampled costs 0 there.
 - A function can't be named `<folded>` or `<root>`, or have control characters in its name.

@@ -318,7 +318,7 @@ test "a function's tree has all of its time, even if all of its nodes were prune
   with_server(() => {
     name_functions("a", "main malloc a b c d")
     _ = send("a", "BATCH v1 1 10 4\n50 0 2 1\n2 0 3 1\n2 0 4 1\n2 0 5 1\n")
-    expect send("r", "TREE v1 9 malloc\n") == "OK 2 56 10\n0 50 56 malloc\n1 6 6 <folded>\n"
+    expect send("r", "TREE v1 9 malloc\n") == "OK 1 56 10\n0 56 56 malloc\n"
     expect send("r", "TREE v1 9 b\n") == "OK 2 56 10\n0 0 2 b\n1 2 2 <folded>\n"
   })
 }

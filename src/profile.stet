@@ -1,13 +1,14 @@
 // Where one release's processor time went.
 import ./rejection { Rejection }
 import ./samples {
-  FunctionId, Micros, Period, Sample, Window, ids_are_below, time_ending_in, time_in_frames,
-  time_in_outermost, time_of, time_under, time_with,
+  FunctionId, Micros, Period, Sample, Window, ids_are_below, time_calling, time_ending_in,
+  time_in_frames, time_in_outermost, time_of, time_under, time_with,
 }
 import ./tree { Node, TimeByCaller }
 
 // `own` is the time in the function's own code, and `total` includes all that it calls.
-pub data Cost { own: Micros = 0, total: Micros = 0 }
+// `outermost_own` is the part of `own` that isn't in a recursive call.
+pub data Cost { own: Micros = 0, total: Micros = 0, outermost_own: Micros = 0 }
 
 // One of the batches that a profile has been sent. Only proofs use this.
 data Sent { batch: List<Sample>, period: Period }
@@ -52,6 +53,15 @@ pub type Profile {
   claim every function: FunctionId {
     tree.time_in(@root.calls, function) <= cost_in(@costs, function).total
   }
+  // **Own time.** What a function's outermost calls took for themselves is kept whatever is pruned,
+  // and the tree never shows any of that in their callees.
+  claim every function: FunctionId {
+    cost_in(@costs, function).outermost_own == sent_in_outermost(@history, function)
+  }
+  claim every function: FunctionId {
+    tree.time_in_callees(@root.calls, function)
+      <= cost_in(@costs, function).total - cost_in(@costs, function).outermost_own
+  }
 
 pub fn Profile.new() -> Profile { Profile {} }
 
@@ -89,15 +99,28 @@ pub fn Profile.add(edit self, take batch: List<Sample>, period: Period, window: 
   time = batch.sum(sample => i128(samples.weight(sample.count, period)))
   if time > samples.max_micros - @root.total { fail Rejection.too_much_time }
   charge_batch(edit @costs, batch, period)
+  proof time_is_own_or_calling(batch, period)
   @history = proof_only(@history + [Sent { batch, period }])
   @root = @root.merged(batch, period)
   @observed_ms += window
+}
+
+proof fn time_is_own_or_calling(batch: [Sample], period: Period) {
+  claim every f: FunctionId {
+    time_with(batch, period, f, 0)
+      == time_in_outermost(batch, period, f) + time_calling(batch, period, f, 0)
+  }
 }
 
 fn charge_batch(edit costs: List<Cost>, batch: [Sample], period: Period) {
   claim every f: FunctionId {
     cost_in(costs, f).total == cost_in(old costs, f).total + time_with(batch, period, f, 0)
       and cost_in(costs, f).own == cost_in(old costs, f).own + time_ending_in(batch, period, f)
+  }
+
+  claim every f: FunctionId {
+    cost_in(costs, f).outermost_own
+      == cost_in(old costs, f).outermost_own + time_in_outermost(batch, period, f)
   }
 
   claim every bound: Size {
@@ -119,14 +142,24 @@ fn charge(edit costs: List<Cost>, stack: [FunctionId], weight: Micros) {
     cost_in(costs, f).own == cost_in(old costs, f).own + if stack.last() == f { weight } else { 0 }
   }
 
+  claim every f: FunctionId {
+    gain = if samples.ends_in_outermost(stack, f) { weight } else { 0 }
+    cost_in(costs, f).outermost_own == cost_in(old costs, f).outermost_own + gain
+  }
+
   claim costs.size == old costs.size or stack.any(function => function + 1 == costs.size)
 
   for depth, function in stack {
     invariant every f: FunctionId { cost_in(costs, f).own == cost_in(old costs, f).own }
+    invariant every f: FunctionId {
+      gain = if depth == stack.size and samples.ends_in_outermost(stack, f) { weight } else { 0 }
+      cost_in(costs, f).outermost_own == cost_in(old costs, f).outermost_own + gain
+    }
 
     if stack[..depth].has(function) { continue }
     costs.grow_to(Int(function) + 1, Cost {})
     costs[function].total += weight
+    if depth == stack.size - 1 { costs[function].outermost_own += weight }
   }
 
   costs[stack[stack.size - 1]].own += weight
@@ -174,7 +207,8 @@ pub fn Profile.tree_of(self, function: FunctionId) -> Node {
   // Its own time follows from the samples alone, so pruning can't move any of it to a callee.
   claim result.calls is [top] and top.node.own == sent_in_outermost(@history, function)
 
-  @root.starting_at(function, @cost(function).total)
+  cost = @cost(function)
+  @root.starting_at(function, cost.outermost_own, cost.total)
 }
 
 // **Tiny branches,** in one statement: the most that the tree can lack of a path's time.

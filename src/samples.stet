@@ -88,6 +88,24 @@ pub spec fn ends_in_outermost(stack: [FunctionId], function: FunctionId) -> Bool
   stack.last() == function and not stack[..stack.size - 1].has(function)
 }
 
+// The time in the samples where `function` calls something, anywhere from `depth` on.
+pub spec fn time_calling(batch: [Sample], period: Period, function: FunctionId, depth: Int) -> Int {
+  batch.sum(sample => if calls_from(sample.stack, function, depth) {
+    sample.count * period
+  } else {
+    0
+  })
+}
+
+pub spec fn calls_from(stack: [FunctionId], function: FunctionId, depth: Int) -> Bool {
+  0 <= depth < stack.size and stack[depth..stack.size - 1].has(function)
+}
+
+// The time in the samples that have just `depth` frames.
+pub spec fn time_at_depth(batch: [Sample], period: Period, depth: Int) -> Int {
+  batch.sum(sample => if sample.stack.size == depth { sample.count * period } else { 0 })
+}
+
 pub spec fn ids_are_below(batch: [Sample], bound: Int) -> Bool {
   every sample in batch {
     every function in sample.stack { function < bound }

@@ -1,6 +1,7 @@
 // A weighted call tree. Each node stands for one path of calls, and the root for the empty path.
 import ./samples {
-  FunctionId, Micros, Period, Sample, time_in_frames, time_of, time_under, time_with,
+  FunctionId, Micros, Period, Sample, time_at_depth, time_calling, time_in_frames, time_of,
+  time_under, time_with,
 }
 
 part tree_proofs
@@ -61,6 +62,11 @@ pub fn Node.merged(self, take batch: List<Sample>, period: Period) -> Node {
     time_in(result.calls, f) == time_in(@calls, f) + time_with(batch, period, f, 0)
   }
 
+  claim every f: FunctionId {
+    time_in_callees(result.calls, f)
+      == time_in_callees(@calls, f) + time_calling(batch, period, f, 0)
+  }
+
   // A sample's time goes to each node along its stack, and to no others.
   claim every path: List<FunctionId> {
     total_at(result, path) == total_at(self, path) + time_under(batch, period, path, 0)
@@ -83,6 +89,8 @@ fn Node.merged_sorted(self, batch: [Sample], period: Period, depth: Size) -> Nod
     time_in(result.calls, f) == time_in(@calls, f) + time_with(batch, period, f, depth)
   }
 
+  claim result.own == @own + time_at_depth(batch, period, depth)
+  claim callees_add_up(result.calls, @calls, batch, period, depth)
   claim every path: List<FunctionId> {
     total_at(result, path) == total_at(self, path) + time_under(batch, period, path, depth)
   }
@@ -101,6 +109,8 @@ fn Node.merged_sorted(self, batch: [Sample], period: Period, depth: Size) -> Nod
 
     invariant in_order(calls) and all_precede(calls, @calls[next_call..], batch[start..], depth)
     invariant paths_add_up(calls, @calls[..next_call], batch[..start], period, depth)
+    invariant own == @own + time_at_depth(batch[..start], period, depth)
+    invariant callees_add_up(calls, @calls[..next_call], batch[..start], period, depth)
     invariant have_at_most(calls, @credit() + time_of(batch[..start], period))
     invariant have_paid_same(calls, @calls[..next_call])
     invariant credit_in(calls)
@@ -123,6 +133,7 @@ fn Node.merged_sorted(self, batch: [Sample], period: Period, depth: Size) -> Nod
 
       invariant in_order(calls) and all_precede(calls, @calls[next_call..], batch[start..], depth)
       invariant paths_add_up(calls, @calls[..next_call], batch[..start], period, depth)
+      invariant callees_add_up(calls, @calls[..next_call], batch[..start], period, depth)
       invariant have_at_most(calls, @credit() + time_of(batch[..start], period))
       invariant have_paid_same(calls, @calls[..next_call])
       invariant credit_in(calls)
@@ -141,6 +152,7 @@ fn Node.merged_sorted(self, batch: [Sample], period: Period, depth: Size) -> Nod
     // allow(may-not-terminate): it goes no deeper than the longest stack.
     child = before.merged_sorted(batch[start..end], period, depth + 1)
     proof run_adds_up(batch, period, start, end, function, depth)
+    proof run_has_callees(batch, period, start, end, function, depth)
     proof run_has_frames(batch, period, start, end, depth)
     proof run_follows_paths(batch, period, start, end, function, depth)
     calls.push(Call { function, node: Frozen.of(child) })
@@ -222,6 +234,17 @@ pub spec fn time_from(calls: [Call], function: FunctionId, path: [FunctionId]) -
   })
 }
 
+// The time that these branches show in the callees of a function's outermost calls, folded or not.
+pub spec fn time_in_callees(calls: [Call], function: FunctionId) -> Int {
+  claim result >= 0
+
+  calls.sum(call => if call.function == function {
+    call.node.total - call.node.own
+  } else {
+    time_in_callees(call.node.calls, function)
+  })
+}
+
 // `tree` has `function` alone at the top, and each path below has all the time that it has in
 // `whole`.
 pub spec fn starts_at(tree: Node, whole: Node, function: FunctionId, total: Int) -> Bool {
@@ -234,31 +257,39 @@ pub spec fn starts_at(tree: Node, whole: Node, function: FunctionId, total: Int)
     }
 }
 
-// Returns a tree whose only branch is `function`, with its outermost calls added together. `total`
-// is all of its time. What those calls lack of that was pruned, and is shown as folded.
-pub fn Node.starting_at(self, function: FunctionId, total: Micros) -> Node {
-  proved require time_in(@calls, function) <= total
+// Returns a tree whose only branch is `function`, with its outermost calls added together. `own`
+// and `total` are their times before any pruning. What their callees lack of the rest was pruned,
+// and is shown as folded.
+pub fn Node.starting_at(self, function: FunctionId, own: Micros, total: Micros) -> Node {
+  proved require time_in_callees(@calls, function) <= total - own
   claim starts_at(result, self, function, total)
+  claim result.calls is [only] and only.node.own == own
 
   var outermost = List<read Call>()
   @list_outermost(function, edit outermost)
   known = added_up(outermost)
-  top = node_of(known.own, known.folded + total - known.total, 0, known.calls)
+  lost = (total - own) - (known.total - known.own)
+  prove lost >= 0
+  top = node_of(own, known.folded + lost, 0, known.calls)
   node_of(0, 0, 0, [Call { function, node: Frozen.of(top) }])
 }
 
 // The search stops at the first call on each path, so that a recursion counts once.
 fn Node.list_outermost(self, function: FunctionId, edit found: List<read Call>) {
   from self
-  claim found.sum(it => it.node.total)
-    == (old found).sum(it => it.node.total) + time_in(@calls, function)
+  claim found.sum(it => it.node.total) - found.sum(it => it.node.own)
+    == (old found).sum(it => it.node.total)
+      - (old found).sum(it => it.node.own)
+      + time_in_callees(@calls, function)
   claim every path: List<FunctionId> {
     total_in(found, path) == total_in(old found, path) + time_from(@calls, function, path)
   }
 
   for at, call in @calls {
-    invariant found.sum(it => it.node.total)
-      == (old found).sum(it => it.node.total) + time_in(@calls[..at], function)
+    invariant found.sum(it => it.node.total) - found.sum(it => it.node.own)
+      == (old found).sum(it => it.node.total)
+        - (old found).sum(it => it.node.own)
+        + time_in_callees(@calls[..at], function)
 
     if call.function == function {
       found.push(call)
@@ -272,6 +303,7 @@ fn Node.list_outermost(self, function: FunctionId, edit found: List<read Call>) 
 // a time would copy the children so far for each.
 fn added_up(parts: [read Call]) -> Frozen<Node> {
   claim result.total == parts.sum(it => it.node.total)
+  claim result.own == parts.sum(it => it.node.own)
   claim every path: List<FunctionId> { total_at(result.value, path) == total_in(parts, path) }
 
   if parts.size == 1 { return parts[0].node }
@@ -411,6 +443,10 @@ pub fn Node.pruned(self, limit: Size, toll: Micros = samples.max_micros) -> Node
   claim result.total == @total and result.own == @own
   claim result.size <= limit + count_spared(@calls, toll)
   claim every f: FunctionId { time_in(result.calls, f) <= time_in(@calls, f) }
+  claim every f: FunctionId {
+    time_in_callees(result.calls, f) <= time_in_callees(@calls, f)
+  }
+
   claim keeps_heaviest(self, result, limit, toll)
 
   // No path loses more credit than the toll, and every node that can pay all of it does. A tree
@@ -489,6 +525,10 @@ fn Node.above(self, cutoff: Rank, toll: Micros, depth: Int) -> Node {
   claim result.credit() == max(@credit() - toll, 0)
   claim result.size <= count_above(@calls, cutoff, depth) + count_spared(@calls, toll)
   claim every f: FunctionId { time_in(result.calls, f) <= time_in(@calls, f) }
+  claim every f: FunctionId {
+    time_in_callees(result.calls, f) <= time_in_callees(@calls, f)
+  }
+
   claim is_cut(self, result, cutoff, toll, depth)
   claim credit_in(result.calls) + toll * count_spared(@calls, toll - 1) <= credit_in(@calls)
 
@@ -502,6 +542,10 @@ fn Node.above(self, cutoff: Rank, toll: Micros, depth: Int) -> Node {
     invariant credit_in(calls) + toll * count_spared(@calls[..at], toll - 1)
       <= credit_in(@calls[..at])
     invariant every f: FunctionId { time_in(calls, f) <= time_in(@calls[..at], f) }
+    invariant every f: FunctionId {
+      time_in_callees(calls, f) <= time_in_callees(@calls[..at], f)
+    }
+
     invariant in_order(calls) and every kept in calls {
       every later in @calls[at..] { kept.function < later.function }
     }

@@ -70,14 +70,14 @@ test "a copy of a tree isn't changed by later stacks" {
 
 test "a function's calls are added up path by path, from the outermost in each stack" {
   root = tree_of([([0, 1, 2], 5), ([1, 2], 3), ([2, 1, 0, 1], 4), ([0, 2], 90)])
-  expect root.starting_at(1, 12).outline() == "1=12(0=4(1=4) 2=8)"
+  expect root.starting_at(1, 0, 12).outline() == "1=12(0=4(1=4) 2=8)"
 }
 
-test "a function's time that was pruned is folded, whether its own node was kept or not" {
+test "what was pruned from a function's callees is folded, whether its node was kept or not" {
   root = tree_of([([0, 1], 50), ([0, 1, 2], 2), ([2, 1], 3)]).pruned(2)
   expect root.outline() == "0=52(1=52(*=2)) *=3"
-  expect root.starting_at(1, 55).outline() == "1=55(*=5)"
-  expect root.starting_at(2, 5).outline() == "2=5(*=5)"
+  expect root.starting_at(1, 53, 55).outline() == "1=55(*=2)"
+  expect root.starting_at(2, 2, 5).outline() == "2=5(*=3)"
 }
 
 // ## Pruning

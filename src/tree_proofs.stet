@@ -112,6 +112,53 @@ proof fn run_follows_paths(
   }
 }
 
+spec fn callees_add_up(
+  now: [Call],
+  was: [Call],
+  batch: [Sample],
+  period: Period,
+  depth: Int,
+) -> Bool {
+  every f: FunctionId {
+    time_in_callees(now, f) == time_in_callees(was, f) + time_calling(batch, period, f, depth)
+  }
+}
+
+proof fn run_has_callees(
+  batch: [Sample],
+  period: Period,
+  start: Int,
+  end: Int,
+  function: FunctionId,
+  depth: Size,
+) {
+  require 0 <= start <= end <= batch.size
+  require every i in start..end { batch[i].stack.get(depth) == function }
+
+  spec run = batch[start..end]
+  claim time_at_depth(batch[..end], period, depth) == time_at_depth(batch[..start], period, depth)
+  claim every f: FunctionId {
+    time_calling(batch[..end], period, f, depth)
+      == time_calling(batch[..start], period, f, depth)
+        + if f == function {
+          time_of(run, period) - time_at_depth(run, period, depth + 1)
+        } else {
+          time_calling(run, period, f, depth + 1)
+        }
+  }
+
+  prove every f: FunctionId {
+    every sample in run {
+      samples.calls_from(sample.stack, f, depth)
+        == if f == function {
+          sample.stack.size != depth + 1
+        } else {
+          samples.calls_from(sample.stack, f, depth + 1)
+        }
+    }
+  }
+}
+
 proof fn run_has_frames(batch: [Sample], period: Period, start: Int, end: Int, depth: Size) {
   require 0 <= start <= end <= batch.size
 
