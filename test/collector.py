@@ -69,8 +69,14 @@ def is_accepted(client, request):
     return False
 
 
-def store_long_names():
+def store_long_names(period=10):
     client = Client()
     assert is_accepted(client, table("long", 1_000, 4_096))
-    assert client.batch("long", [[i] for i in range(1_000)]) == ["OK", "10000", "1000"]
+    stacks = [[i] for i in range(1_000)]
+    assert client.batch("long", stacks, period) == ["OK", str(1_000 * period), "1000"]
     client.close()
+
+
+def is_taken(reply):
+    assert reply[:1] == ["OK"] or reply[:2] == ["ERR", "out_of_memory"], reply
+    return reply[0] == "OK"
