@@ -80,3 +80,12 @@ def store_long_names(period=10):
 def is_taken(reply):
     assert reply[:1] == ["OK"] or reply[:2] == ["ERR", "out_of_memory"], reply
     return reply[0] == "OK"
+
+
+# Sends ever smaller batches to new releases, until the smallest is refused. It uses 8,000 names.
+def fill_with_releases(client):
+    taken = 0
+    for count in [8_000, 1_000, 100]:
+        lines = "\n".join(f"1 {i} {i}" for i in range(count))
+        while is_taken(client.send(f"BATCH fill{taken} 1 1000 {count} 1", lines)):
+            taken += 1
