@@ -20,6 +20,7 @@ None.
 14. TREE with a name spends its limit only on that function's tree, however heavy the rest of the release is.
 15. Asking for a report changes nothing.
 16. Pruning never changes the own time or the total in the top row of a function's TREE.
+17. When nothing else is arriving and every reply has been read, any report is answered, however full the server is.
 
 ## Other rules
 - Nothing is saved across a restart.

@@ -41,6 +41,10 @@ pub unique type Account { id: Int } cleanup Tables.close(id)
 
 pub fn can_spare(bytes: Int) -> Bool { config.has_memory_for_growth(Tables.total() + bytes) }
 
+// Names keep partly used pages in their connection's heap, of every size that its lines have had.
+// This is an estimate, from measuring the worst mixes. test/mixes.py tries it.
+const bytes_per_table = 128 << 10
+
 // This is an estimate, from measuring names of many sizes. test/names.py fills a server to try it.
 fn memory_for(name: Str) -> Int {
   allocated = if name.size <= 128 { name.size + 16 } else { name.size * 4 / 3 }
@@ -61,7 +65,7 @@ pub fn Sender.add(edit self, take name: FunctionName, keep_free: Int) {
     last can_spare(bytes) returned true and bytes > keep_free + added.size
   }
 
-  bytes = memory_for(name)
+  bytes = memory_for(name) + if @table.names.is_empty() { bytes_per_table } else { 0 }
   if not can_spare(bytes + keep_free) { fail Rejection.no_room_for_names }
   @table.push(name)
   Tables.charge(@account.id, bytes)

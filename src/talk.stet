@@ -4,11 +4,12 @@ import shared_state
 import tasks
 import server/listener
 import ./names { SenderNames }
-import ./protocol { Query, max_line_size }
+import ./packed { PackedSamples }
+import ./protocol { max_line_size }
 import ./queries
 import ./rejection { Rejection }
 import ./room { Sender }
-import ./samples { Batch, Sample }
+import ./samples { Batch }
 import ./state { Shared, State }
 
 const max_frames_per_batch = 1_000_000
@@ -27,20 +28,29 @@ pub fn handle_connection(edit connection: listener.Connection) {
   var sender = Sender()
   loop {
     connection.mark_idle()  // A shutdown doesn't wait for a connection that is between requests.
-    reply = respond(edit connection, edit sender) catch Rejection(reason) {
-      if reason.ends_connection { return connection.send(reason.reply()) }
-      reason.reply()
+    reply = respond(edit connection, edit sender) catch e {
+      match e {
+        Rejection(reason) if reason.ends_connection => return connection.send(reason.reply())
+        Rejection(reason) => reason.reply()
+        tasks.StopReport(stop) => fail listener.EndReason.stopped(stop.reason)
+        listener.EndReason(reason) => fail reason
+      }
     }
 
     connection.send(reply)
   }
 }
 
+// A connection's heap keeps some of what's freed in it, which would use up the room for reports. So
+// work on the state is isolated, with a heap of its own that's all given back at once.
 fn respond(edit connection: listener.Connection, edit sender: Sender) -> Text {
+  // A panic or a limit can stop the work at any point, and that ends the connection.
+  spec is_stopped = fails tasks.StopReport
+
   // A request is at most one change, and none if it fails. A refused batch doesn't fail, since its
   // window has to be counted.
   claim shared_state.change.calls.size <= 1
-  claim if fails { shared_state.change never returned _ }
+  claim if fails and not is_stopped { shared_state.change never returned _ }
 
   // A batch is offered only when all of its lines have arrived, and as its first line describes it.
   claim if succeeds {
@@ -55,13 +65,17 @@ fn respond(edit connection: listener.Connection, edit sender: Sender) -> Text {
   }
 
   // A batch that has arrived whole always reaches the state, which counts it as merged or refused.
-  claim after read_samples returned _ { State.offer called }
+  claim if not is_stopped {
+    after read_samples returned _ { State.offer called }
+  }
+
   claim never uses State.merge except [State.offer]
 
   match protocol.parse_request(connection.read_line(max_line_size)) {
-    :query(query) => report(query)
+    :query(query) =>
+      tasks.isolated(() => shared_state.read(Shared, state => queries.run(state, query)))
     :drop(release) => {
-      shared_state.change(Shared, (state, _) => state.drop_release(release))
+      tasks.isolated(() => shared_state.change(Shared, (state, _) => state.drop_release(release)))
       "OK\n"
     }
     :names(lines) => {
@@ -70,23 +84,14 @@ fn respond(edit connection: listener.Connection, edit sender: Sender) -> Text {
     }
     :batch(release, period, window, lines, requests) => {
       received = read_samples(edit connection, lines, sender.table.names.size)
-      merge(Batch { release, period, window, samples: received, requests }, sender.table)
+      tasks.isolated(() => {
+        merge(
+          Batch { release, period, window, samples: received.unpacked(), requests },
+          sender.table,
+        )
+      })
     }
   }
-}
-
-// A connection's heap stays large for a while after it has built a wide tree, so a few readers
-// could use up the room for reports. A function's tree gets a heap of its own, which is freed at
-// once.
-fn report(query: Query) -> Text {
-  if query is not :tree(_, _, some(_)) { return ask(query) }
-  tasks.isolated(() => ask(query)) catch tasks.StopReport(stop) {
-    fail listener.EndReason.stopped(stop.reason)
-  }
-}
-
-fn ask(query: Query) -> Text {
-  shared_state.read(Shared, state => queries.run(state, query))
 }
 
 fn read_names(edit connection: listener.Connection, lines: Int, edit sender: Sender) {
@@ -107,15 +112,14 @@ fn read_samples(
   edit connection: listener.Connection,
   lines: Int,
   name_count: Size,
-) -> List<Sample> {
-  claim if succeeds and lines >= 0 { result.size == lines }
+) -> PackedSamples {
+  claim if succeeds and lines >= 0 { result.unpacked().size == lines }
 
-  var received = List<Sample>(), frames = 0
+  var received = PackedSamples()
   for _ in 0..lines {
     sample = protocol.parse_sample(connection.read_line(max_line_size), name_count)
-    frames += sample.stack.size
-    if frames > max_frames_per_batch { fail Rejection.too_large }
     received.push(sample)
+    if received.frames.size > max_frames_per_batch { fail Rejection.too_large }
   }
 
   received
