@@ -21,6 +21,7 @@ None.
 15. Asking for a report changes nothing.
 16. Pruning never changes the own time or the total in the top row of a function's TREE.
 17. When nothing else is arriving and every reply has been read, any report is answered, however full the server is.
+18. In those same conditions, a batch that has arrived whole is taken or refused with a reply. If it's refused for want of room and its release exists, it adds refused time.
 
 ## Other rules
 - Nothing is saved across a restart.
@@ -42,10 +43,10 @@ None.
 - Refused time is the same in REGRESSIONS as in DIFF, so it includes refused batches that weren't metered.
 - A sender that's refused its names or its connection sends no batch, so it adds no refused time.
 - A release stays until it's dropped. If it's then sent another batch, it starts from nothing.
-- When releases and senders' names have filled the memory, batches are refused, but reports and DROP still work. A batch is refused unless there's room for the most that it's estimated to need, and for a report after that. So a large batch, or one that uses many names, is refused sooner than a small one. Names that it doesn't use add nothing to what it needs. A batch that uses tens of thousands of functions may need more. If it isn't metered, only those that are new to its release count toward that.
+- When releases and senders' names have filled the memory, batches are refused, but reports and DROP still work. A batch is refused unless there's room for the most that it's estimated to need, and for a report after that. So a large batch, or one that uses many names, is refused sooner than a small one. Names that it doesn't use add nothing to what it needs. A batch that uses tens of thousands of functions may need more. If it isn't metered, only those that are new to its release count toward that. A batch that's let in and then runs out of memory is refused in the same way.
 - Free memory drifts by a megabyte or two. So a batch that's only just refused may be taken a moment later, though nothing was dropped.
 - NAMES is refused unless it leaves room for any report, and for a metered batch of 5,000 frames that uses 128 KiB of names. That goes for a table of any size, even when it's releases that have filled the memory. Senders that already have their room keep it.
 - Names take their room as they arrive, so a NAMES that's refused in the end can get a large batch refused meanwhile.
 - A NAMES that's refused, with `out_of_memory` or `too_many_names`, is answered once all of its lines have arrived.
-- Nothing sets memory aside for batches that are still arriving, or for replies that haven't been read. If those use it up, a connection that needs more is reset, even for a report, and its request counts for nothing.
+- Nothing sets memory aside for batches that are still arriving, or for replies that haven't been read. If those use it up, a connection that needs more may be reset, even for a report, and its request counts for nothing.
 - A connection is closed after 15 minutes of silence, or if one request takes over a minute to arrive. Its table of names goes with it.

@@ -4,7 +4,7 @@ import shared_state { SharedState, Table, Visitor }
 import ./names { NamesUsed, SenderNames }
 import ./rejection { Rejection }
 import ./release { Release }
-import ./samples { Batch }
+import ./samples { Batch, Window }
 
 const max_releases = 1_000
 
@@ -137,11 +137,19 @@ pub fn State.offer(edit self, batch: Batch, sender: SenderNames, has_memory: Boo
     if not has_memory { fail Rejection.out_of_memory }
     @merge(batch, sender)
   } catch Rejection(reason) {
-    if edit @refused.get_to_edit(batch.release) is some(ms) { ms += batch.window }
+    @add_refused(batch.release, batch.window)
     return reason
   }
 
   none
+}
+
+pub fn State.add_refused(edit self, name: Str, window: Window) {
+  claim identical(@releases, old @releases) and only_changes(self, old self, name)
+  claim @refused_ms(name)
+    == (old self).refused_ms(name) + if @releases.has(name) { window } else { 0 }
+
+  if edit @refused.get_to_edit(name) is some(ms) { ms += window }
 }
 
 // A release's first batch creates it.

@@ -9,7 +9,7 @@ import ./protocol { max_line_size }
 import ./queries
 import ./rejection { Rejection }
 import ./room { Sender }
-import ./samples { Batch }
+import ./samples { Batch, Window }
 import ./state { Shared, State }
 
 const max_frames_per_batch = 1_000_000
@@ -44,17 +44,27 @@ pub fn handle_connection(edit connection: listener.Connection) {
 // A connection's heap keeps some of what's freed in it, which would use up the room for reports. So
 // work on the state is isolated, with a heap of its own that's all given back at once.
 fn respond(edit connection: listener.Connection, edit sender: Sender) -> Text {
-  // A panic or a limit can stop the work at any point, and that ends the connection.
+  // A panic or a limit can stop the work at any point. This failure ends the connection.
   spec is_stopped = fails tasks.StopReport
 
   // A request is at most one change, and none if it fails. A refused batch doesn't fail, since its
   // window has to be counted.
-  claim shared_state.change.calls.size <= 1
+  claim shared_state.change.calls.size <= 1 or ran_out_before_commit returned true
   claim if fails and not is_stopped { shared_state.change never returned _ }
+
+  // The only second change is for a batch whose first ran out of memory before it had any effect.
+  claim shared_state.change.calls.size <= 2
+  claim before refuse(name, ms) {
+    last ran_out_before_commit returned true
+      and last protocol.parse_request returned :batch(release, _, window, _, _)
+      and (name, ms) == (release, window)
+  }
 
   // A batch is offered only when all of its lines have arrived, and as its first line describes it.
   claim if succeeds {
-    after protocol.parse_request(_) returned :batch(_, _, _, _, _) { State.offer returned _ }
+    after protocol.parse_request(_) returned :batch(_, _, _, _, _) {
+      State.offer returned _ or State.add_refused returned _
+    }
   }
 
   claim before State.offer(_, batch, _, _) {
@@ -66,7 +76,7 @@ fn respond(edit connection: listener.Connection, edit sender: Sender) -> Text {
 
   // A batch that has arrived whole always reaches the state, which counts it as merged or refused.
   claim if not is_stopped {
-    after read_samples returned _ { State.offer called }
+    after read_samples returned _ { State.offer called or State.add_refused called }
   }
 
   claim never uses State.merge except [State.offer]
@@ -84,12 +94,20 @@ fn respond(edit connection: listener.Connection, edit sender: Sender) -> Text {
     }
     :batch(release, period, window, lines, requests) => {
       received = read_samples(edit connection, lines, sender.table.names.size)
-      tasks.isolated(() => {
+      outcome = tasks.isolated(() => {
         merge(
           Batch { release, period, window, samples: received.unpacked(), requests },
           sender.table,
         )
-      })
+      }) catch tasks.StopReport(stop) {
+        if not ran_out_before_commit(stop) { fail stop }
+        tasks.isolated(() => refuse(release, window))
+      }
+
+      match outcome {
+        :taken(cpu, observed_ms) => "OK {cpu} {observed_ms}\n"
+        :refused(reason) => reason.reply()
+      }
     }
   }
 }
@@ -125,18 +143,32 @@ fn read_samples(
   received
 }
 
+// This owns no memory, so returning it can't be what runs out, once the batch has been committed.
+type Outcome = taken(cpu: Int, observed_ms: Int) | refused(Rejection)
+
 // The whole batch is one change, so nobody sees its samples without its window.
-fn merge(batch: Batch, sender: SenderNames) -> Text {
+fn merge(batch: Batch, sender: SenderNames) -> Outcome {
   needed = shared_state.read(Shared, state => state.memory_needed(batch, sender))
   has_memory = room.can_spare(needed)
   shared_state.change(Shared, (state, _) => {
     // A change may be run again on a new draft, so this is about one run.
     claim State.offer.calls.size <= 1, State.merge.calls.size <= 1
 
-    if state.offer(batch, sender, has_memory) is some(reason) { return reason.reply() }
+    if state.offer(batch, sender, has_memory) is some(reason) { return Outcome.refused(reason) }
     merged = state.release(batch.release).profile
-    "OK {merged.root.total} {merged.observed_ms}\n"
+    Outcome.taken(merged.root.total, merged.observed_ms)
   })
+}
+
+// What a batch needs is only an estimate, so one that was let in can still run out of memory. A
+// commit is a side effect, so if there was none, nothing has been counted.
+fn ran_out_before_commit(stop: tasks.StopReport) -> Bool {
+  stop.reason == :memory and not stop.had_side_effect
+}
+
+fn refuse(release: Str, window: Window) -> Outcome {
+  shared_state.change(Shared, (state, _) => state.add_refused(release, window))
+  :refused(:out_of_memory)
 }
 
 // The listener calls this whenever a connection ends, unless handle_connection returned normally.
