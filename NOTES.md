@@ -49,4 +49,5 @@ None.
 - Names take their room as they arrive, so a NAMES that's refused in the end can get a large batch refused meanwhile.
 - A NAMES that's refused, with `out_of_memory` or `too_many_names`, is answered once all of its lines have arrived.
 - Nothing sets memory aside for batches that are still arriving, or for replies that haven't been read. If those use it up, a connection that needs more may be reset, even for a report, and its request counts for nothing.
+- Nothing enforces the limit of 1,000 requests ahead. It's what the server's replies are sure to have room for.
 - A connection is closed after 15 minutes of silence, or if one request takes over a minute to arrive. Its table of names goes with it.
