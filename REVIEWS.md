@@ -25,6 +25,7 @@ Read the code and its claims, and ran the built server. About 61,000 replies agr
    - It should be taken, as it is at 146M. Or it should get `ERR out_of_memory`, with DIFF and REGRESSIONS then ending in `refused 700 700`, as at 134M. That's rule 9 in NOTES.md. The exception for batches that are still arriving and unread replies doesn't apply, since this batch had all arrived and the server had nothing else to do.
    - The connection was reset with no reply. `DIFF v v own 1` gave `OK 0 4096 4096`, and REGRESSIONS showed no refused time either. A new connection that sent the names and the batch again was reset too. The server kept its earlier data.
    - It happened in every run at 140M, and at limits from 136M to 144M. It was also seen at 256M with other releases filling the memory, and with `--max-nodes` of 1,000 and 50,000. It wasn't seen with the default `--max-nodes`, or with unmetered batches.
+   - This has been fixed. At each of those limits, the batch is now taken, or refused with refused time.
 
 ### For the owner to decide
 All were seen, and README.md or NOTES.md allows each. The gaps that the owner settled after the first review aren't repeated.
@@ -49,6 +50,7 @@ Read the code and its claims, and ran the built server, looking mostly at connec
    - It should get its 1,000 rows. Rule 8 in NOTES.md says that reports still work however many names senders offer, and README.md tells senders to send more whenever they meet new functions. No batch was still arriving and no reply was unread, so that exception doesn't apply.
    - The connection was reset with no reply, in all four runs. So was `TREE long 1000`. Both were reset again after 30 seconds in which nobody sent anything, and worked once the senders had closed. Small reports and DROP still worked, and refused batches were still counted.
    - The same happened at 512M with 240 senders, and at 1G with 480. At 1G even `RELEASES` was reset, in all three runs. At each of the three limits, the reports worked if the senders sent the same names before their first batch.
+   - This has been fixed. Both reports are now answered, at all three limits.
 
 ### For the owner to decide
 Both were seen. The last review's gaps aren't repeated.
