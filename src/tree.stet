@@ -269,7 +269,7 @@ pub fn Node.starting_at(self, function: FunctionId, own: Micros, total: Micros) 
   @list_outermost(function, edit outermost)
   known = added_up(outermost)
   lost = (total - own) - (known.total - known.own)
-  prove lost >= 0
+  prove lost >= 0  // So giving the top its own time back takes none from a row below it.
   top = node_of(own, known.folded + lost, 0, known.calls)
   node_of(0, 0, 0, [Call { function, node: Frozen.of(top) }])
 }
