@@ -46,6 +46,25 @@ test "each connection has its own table of names, which it can add to" with scen
   })
 }
 
+test "a table may be given no names, and a number may begin with zeros" with scenarios {
+  with_server(max_nodes: 100_000, () => {
+    expect send("a", "NAMES 0\n") == "OK 0\n"
+    expect send("a", "NAMES 5\nmain\néclair\nalpha\nZeta\nlog\nNAMES 0\n") == "OK 5\nOK 5\n"
+    expect send("a", "BATCH z 010 01000 01\n03 00 04\n") == "OK 30 1000\n"
+    expect send("a", "TREE z 010\n") == "OK 2 30 1000\n0 0 30 main\n1 30 30 log\n"
+  })
+}
+
+test "a name past the end of a full table ends the connection" with scenarios {
+  with_server(() => {
+    half = "NAMES 100000\n{"f\n".repeat(100_000)}"
+    expect send("a", half) == "OK 100000\n"
+    expect send("a", half) == "OK 200000\n"
+    reply = write_bytes("a", "NAMES 2\ng\nh\n", 1s)
+    expect reply.bytes() == Rejection.too_many_names.reply() and reply.is_closed()
+  })
+}
+
 test "batches add up by release, whoever sends them" with scenarios {
   with_server(() => {
     name_functions("a", "main parse")
@@ -228,6 +247,34 @@ test "the host that's sampled more often doesn't look more expensive" with scena
     _ = send("fast", "BATCH v1 1000 1000 1\n500 0\n")
     expect send("r", "TOP v1 own 9\n")
       == "OK 2 1100000 2000\n600000 600000 encode\n500000 500000 decode\n"
+  })
+}
+
+// ## Ties and idle releases
+
+fn send_tied_and_idle_releases() {
+  name_functions("a", "main éclair alpha Zeta log")
+  expect send("a", "BATCH z 10 1000 1\n3 0 4\n") == "OK 30 1000\n"
+  expect send("a", "BATCH v9 1 1000 4\n5 0 1 4\n5 0 2 4\n5 0 3 4\n5 4\n") == "OK 20 1000\n"
+  expect send("a", "BATCH v10 1 500 0\n") == "OK 0 500\n"
+}
+
+test "releases, and rows that tie, are in the order of their names' bytes" with scenarios {
+  with_server(max_nodes: 100_000, () => {
+    send_tied_and_idle_releases()
+    expect send("a", "RELEASES\n") == "OK 3\n0 500 0 v10\n20 1000 8 v9\n30 1000 2 z\n"
+    expect send("a", "CALLERS v9 10 log\n") == "OK 4 20\n5 <root>\n5 Zeta\n5 alpha\n5 éclair\n"
+    expect send("a", "TOP v9 total 4\n")
+      == "OK 4 20 1000\n20 20 log\n0 15 main\n0 5 Zeta\n0 5 alpha\n"
+  })
+}
+
+test "a release that has only been idle has no rows, and can be compared" with scenarios {
+  with_server(max_nodes: 100_000, () => {
+    send_tied_and_idle_releases()
+    expect send("a", "TOP v10 total 10\nTREE v10 10\n") == "OK 0 0 500\n".repeat(2)
+    expect send("a", "TREE v10 10 main\n") == Rejection.no_function.reply()
+    expect send("a", "DIFF v10 v9 own 10\n") == "OK 1 0 20\n20 0 20 log\n"
   })
 }
 
@@ -421,6 +468,15 @@ test "more hosts, more time and a faster rate aren't growth, and idle time count
   })
 }
 
+test "a comparison rounds each rate before it subtracts" with scenarios {
+  with_server(max_nodes: 100_000, () => {
+    name_functions("a", "main")
+    _ = send("a", "BATCH a 1 3 1\n2 0\nBATCH b 1 2999 1\n2000 0\nBATCH c 1 2998 1\n2000 0\n")
+    expect send("a", "DIFF a b own 10\n") == "OK 0 666 666\n"
+    expect send("a", "DIFF a c own 10\n") == "OK 1 666 667\n1 666 667 main\n"
+  })
+}
+
 test "a reader never sees part of a batch" with scenarios {
   with_server(() => {
     batch = "BATCH v2 10 1000 2\n1 0\n2 0\n"
@@ -489,6 +545,18 @@ test "only metered batches count, including those with no requests or no samples
       "2230000 1675008 3750000 5980000 parse",
       "1400000 473172 0 1400000 log",
     ]
+  })
+}
+
+test "a metered batch that's sent twice keeps its cost, and narrows its margin" with scenarios {
+  with_server(max_nodes: 100_000, () => {
+    name_functions("a", "main éclair alpha")
+    dearer = "BATCH n 1000 1000 1 50\n170 0 2\n"
+    _ = send("a", "BATCH m 1000 1000 1 50\n100 0 2\n{dearer}")
+    expect send("a", "REGRESSIONS m n own 10\n") == "OK 0 2000000 3400000 50 50\n"
+    expect send("a", dearer) == "OK 340000 2000\n"
+    expect send("a", "REGRESSIONS m n own 10\n")
+      == "OK 1 2000000 3400000 50 100\n1400000 1244010 2000000 3400000 alpha\n"
   })
 }
 

@@ -39,6 +39,14 @@ def longest_replies():
     assert Client().send("DIFF full full own 1")[-3:] == ["refused", "999", "999"]
 
 
+def closed_after_writing():
+    client = Client()
+    client.socket.sendall(b"NAMES 1\nmain\n" + b"BATCH h 1 1 1\n1 0\n" * (AHEAD - 1))
+    client.socket.shutdown(socket.SHUT_WR)
+    assert list(client.replies) == ["OK 1\n", *(f"OK {n} {n}\n" for n in range(1, AHEAD))]
+
+
 with running():
     long_backlog()
     longest_replies()
+    closed_after_writing()

@@ -5,11 +5,12 @@ import socket
 import subprocess
 
 PORT = int(os.environ["PORT"])
+COMMAND = [os.environ["PROGRAM"], "--listen", f"127.0.0.1:{PORT}"]
 
 
 @contextlib.contextmanager
 def running(*flags, **environment):
-    command = [os.environ["PROGRAM"], "--listen", f"127.0.0.1:{PORT}", *flags]
+    command = [*COMMAND, *flags]
     with subprocess.Popen(command, stdout=subprocess.PIPE, env=os.environ | environment) as server:
         try:
             assert server.stdout.readline().startswith(b"listening on")
