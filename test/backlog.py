@@ -2,7 +2,7 @@
 # Writes as far ahead of its reading as README.md allows, on the built server.
 import socket
 
-from collector import PORT, Client, connect, running
+from collector import PORT, Client, new_sender, numbered_names, running
 
 AHEAD = 1_000
 
@@ -20,7 +20,8 @@ def long_backlog():
 # These are a sender's longest replies, and it has the least room for them that the system allows.
 def longest_replies():
     every_name = [range(i, i + 10) for i in range(0, 200_000, 10)]
-    assert connect(200_000, 6).batch("full", every_name) == ["OK", "200000", "1000"]
+    client = new_sender(numbered_names(200_000, 6))
+    assert client.batch("full", every_name) == ["OK", "200000", "1000"]
     with socket.socket() as sender:
         for buffer in [socket.SO_RCVBUF, socket.SO_SNDBUF]:
             sender.setsockopt(socket.SOL_SOCKET, buffer, 1)

@@ -4,7 +4,14 @@
 # counted or shown as refused, and has to leave room for reports.
 import random
 
-from collector import connect, fill_with_releases, is_taken, running, store_long_names
+from collector import (
+    fill_to_the_brim,
+    had_room,
+    new_sender,
+    numbered_names,
+    running,
+    store_long_names,
+)
 
 
 def batch(functions, depth, ending):
@@ -15,15 +22,16 @@ def batch(functions, depth, ending):
 
 def offer_until_taken(rng, known, added):
     store_long_names()
-    client, ending = connect(known + added, 6), rng.choice(["", " 5", " 5", " 5"])
+    client = new_sender(numbered_names(known + added, 6))
+    ending = rng.choice(["", " 5", " 5", " 5"])
     for at in range(0, known, 4_096):
-        assert is_taken(client.send(batch(range(at, at + 4_096), 8, ending)))
-    fill_with_releases(client)
+        assert had_room(client.send(batch(range(at, at + 4_096), 8, ending)))
+    fill_to_the_brim(client)
     *fillers, _, (cpu, observed, _, _) = client.rows("RELEASES")
 
     depth = rng.choice([1, 1, 1, 8])
     request, refused = batch(range(known, known + added), depth, ending), 0
-    while not is_taken(reply := client.send(request)):
+    while not had_room(reply := client.send(request)):
         refused += 700
         assert client.send("DIFF v v own 1")[-3:] == ["refused", str(refused), str(refused)]
         assert client.rows("RELEASES")[-1][:2] == [cpu, observed]

@@ -1,5 +1,6 @@
 # Starts the built server and talks to it, for the scripts beside this file.
 import contextlib
+import itertools
 import os
 import socket
 import subprocess
@@ -21,6 +22,13 @@ def running(*flags, **environment):
     assert server.returncode == 0
 
 
+# All of a BATCH request that follows its release's name.
+def batch_text(stacks, period=10, window=1000, count=1, requests=None):
+    lines = [f"{count} " + " ".join(map(str, stack)) for stack in stacks]
+    ending = "" if requests is None else f" {requests}"
+    return "\n".join([f"{period} {window} {len(lines)}{ending}", *lines])
+
+
 class Client:
     def __init__(self):
         self.socket = socket.create_connection(("127.0.0.1", PORT), timeout=60)
@@ -30,10 +38,8 @@ class Client:
         self.socket.sendall("".join(line + "\n" for line in lines).encode())
         return self.replies.readline().split()
 
-    def batch(self, release, stacks, period=10, window=1000, count=1, requests=None):
-        lines = [f"{count} " + " ".join(map(str, stack)) for stack in stacks]
-        ending = "" if requests is None else f" {requests}"
-        return self.send(f"BATCH {release} {period} {window} {len(lines)}{ending}", *lines)
+    def batch(self, release, stacks, **options):
+        return self.send(f"BATCH {release} {batch_text(stacks, **options)}")
 
     def rows(self, query):
         reply = self.send(query)
@@ -45,48 +51,68 @@ class Client:
         self.socket.close()
 
 
-# A client that has named this many functions, each by its number padded to `size`.
-def connect(count, size):
+# ## Names
+
+
+def numbered_names(count, size):
+    return [f"{i:0{size}}" for i in range(count)]
+
+
+def padded_names(prefix, count, size):
+    return [f"{prefix}-{i}".rjust(size, "x") for i in range(count)]
+
+
+# Opens a connection and gives it these names, which have to fit.
+def new_sender(names):
     client = Client()
-    for start in range(0, count, 100_000):
-        names = [f"{i:0{size}}" for i in range(start, min(start + 100_000, count))]
-        assert client.send(f"NAMES {len(names)}", *names) == ["OK", str(start + len(names))]
+    for start in range(0, len(names), 100_000):
+        part = names[start : start + 100_000]
+        assert client.send(f"NAMES {len(part)}", *part) == ["OK", str(start + len(part))]
     return client
 
 
-def table(sender, count, size):
-    return [f"NAMES {count}", *(f"{sender}-{i}".rjust(size, "x") for i in range(count))]
-
-
-# Writes the whole request before it reads. A sender that doesn't fit is told so, and closed.
-def is_accepted(client, request):
-    reply = client.send(*request)
-    if reply[:1] == ["OK"]:
-        assert reply == ["OK", str(len(request) - 1)]
+# Offers a connection's first names, and returns whether they fit. If they don't, the sender has to
+# be told so and closed, though it writes them all before it reads.
+def offer_names(client, names):
+    reply = client.send(f"NAMES {len(names)}", *names)
+    if had_room(reply):
+        assert reply == ["OK", str(len(names))]
         return True
 
-    assert reply[:2] == ["ERR", "out_of_memory"], reply
     assert client.replies.readline() == ""
     return False
 
 
-def store_long_names(period=10):
-    client = Client()
-    assert is_accepted(client, table("long", 1_000, 4_096))
-    stacks = [[i] for i in range(1_000)]
-    assert client.batch("long", stacks, period) == ["OK", str(1_000 * period), "1000"]
-    client.close()
+# ## Running short of memory
 
 
-def is_taken(reply):
+# However full the server is, the reply has to be OK or out_of_memory.
+def had_room(reply):
     assert reply[:1] == ["OK"] or reply[:2] == ["ERR", "out_of_memory"], reply
     return reply[0] == "OK"
 
 
-# Sends ever smaller batches to new releases, until the smallest is refused. It uses 8,000 names.
-def fill_with_releases(client):
-    taken = 0
+# The release "long" has the longest names, so its reports have the largest replies.
+def store_long_names(period=10):
+    client = new_sender(padded_names("long", 1_000, 4_096))
+    stacks = [[i] for i in range(1_000)]
+    assert client.batch("long", stacks, period=period) == ["OK", str(1_000 * period), "1000"]
+    client.close()
+
+
+# Sends the batch to one new release after another until it's refused, and returns those that took
+# it. Their names are `prefix` and a number, counting from `first`.
+def fill_with_releases(client, prefix, stacks, first=0, **options):
+    text, taken = batch_text(stacks, **options), []
+    for number in itertools.count(first):
+        if not had_room(client.send(f"BATCH {prefix}{number} {text}")):
+            return taken
+        taken.append(f"{prefix}{number}")
+
+
+# Does that with ever smaller batches, to leave the least room. The client needs 8,000 names.
+def fill_to_the_brim(client):
+    taken = []
     for count in [8_000, 1_000, 100]:
-        lines = "\n".join(f"1 {i} {i}" for i in range(count))
-        while is_taken(client.send(f"BATCH fill{taken} 1 1000 {count} 1", lines)):
-            taken += 1
+        stacks = [[i, i] for i in range(count)]
+        taken += fill_with_releases(client, "fill", stacks, len(taken), period=1, requests=1)

@@ -6,7 +6,15 @@ import struct
 import time
 from concurrent.futures import ThreadPoolExecutor
 
-from collector import Client, is_accepted, running, store_long_names, table
+from collector import (
+    Client,
+    fill_with_releases,
+    new_sender,
+    offer_names,
+    padded_names,
+    running,
+    store_long_names,
+)
 
 rng = random.Random(1)
 
@@ -16,10 +24,10 @@ def fill_with_names(size):
     most = min(100_000, 10_000_000 // size)
     senders, count = [], most
     while count > 0:
-        request = [f"NAMES {count}", *["x" * size] * count]
+        names = ["x" * size] * count
         clients = [Client() for _ in range(rng.randint(1, 4))]
         with ThreadPoolExecutor(len(clients)) as pool:
-            accepted = list(pool.map(lambda client: is_accepted(client, request), clients))
+            accepted = list(pool.map(lambda client: offer_names(client, names), clients))
 
         senders += [(client, count) for client, is_in in zip(clients, accepted) if is_in]
         count = min(count * 2, most) if all(accepted) else count // 4
@@ -38,8 +46,7 @@ def leave(client):
 # This doesn't know how the server counts its memory, only what has to go on working.
 def names_of_any_size():
     store_long_names()
-    reader = Client()
-    assert is_accepted(reader, table("wide", 1_000, 10))
+    reader = new_sender(padded_names("wide", 1_000, 10))
     stacks = [rng.sample(range(1_000), 10) for _ in range(9_900)]  # Just short of being pruned.
     assert reader.batch("wide", stacks)[0] == "OK"
     reports = ["TOP long own 1000", "TREE long 1000", "DIFF wide long own 1000", "TREE wide 1000"]
@@ -55,12 +62,9 @@ def names_of_any_size():
         assert first.batch("small", [[0] * 25] * 100) == ["OK", "1000", "1000"]
 
         # Releases then take what's left, and it's still not the reports that go short.
-        for taken in range(1_000):
-            if (reply := reader.batch(f"more{taken}", stacks[:300]))[0] != "OK":
-                break
-        assert reply[:2] == ["ERR", "out_of_memory"], reply
+        more = fill_with_releases(reader, "more", stacks[:300])
         assert [Client().rows(report) for report in reports] == expected
-        for release in ["small", *(f"more{i}" for i in range(taken))]:
+        for release in ["small", *more]:
             assert reader.send(f"DROP {release}") == ["OK"]
 
         for client, _ in senders:

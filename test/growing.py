@@ -1,6 +1,6 @@
 #!/usr/bin/env python3
 # Adds functions to a large release on the built server, with little memory to spare.
-from collector import connect, is_taken, running
+from collector import had_room, new_sender, numbered_names, running
 
 
 def singles(start, end):
@@ -8,14 +8,14 @@ def singles(start, end):
 
 
 def many_more_functions():
-    client = connect(196_608, 6)
+    client = new_sender(numbered_names(196_608, 6))
     replies = [
         client.batch("v", singles(at, at + 4_096), period=1, requests=5)
         for at in range(0, 131_072, 4_096)
     ]
-    assert all(map(is_taken, replies))
+    assert all(map(had_room, replies))
     reply = client.batch("v", singles(131_072, 196_608), period=1, window=700, requests=5)
-    if is_taken(reply):
+    if had_room(reply):
         assert reply == ["OK", "196608", "32700"]
     else:
         assert client.send("DIFF v v own 1") == "OK 0 4096 4096 refused 700 700".split()

@@ -70,7 +70,7 @@ def sender(period):
     client = Client()
     assert client.send("NAMES 2", "main", "work") == ["OK", "2"]
     for _ in range(20):
-        assert client.batch("fleet", [[0, 1]] * (1000 // period), period)[0] == "OK"
+        assert client.batch("fleet", [[0, 1]] * (1000 // period), period=period)[0] == "OK"
 
 
 def many_senders():

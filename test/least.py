@@ -4,7 +4,7 @@ import pathlib
 import random
 import re
 
-from collector import connect, running
+from collector import new_sender, numbered_names, running
 
 readme = (pathlib.Path(__file__).parent.parent / "README.md").read_text()
 figures = re.search(r"at least (\d+) MB, or (\d+) MB at the highest `--max-nodes`", readme)
@@ -12,7 +12,7 @@ default, highest = map(int, figures.groups())
 
 
 def new_stacks():
-    client = connect(1_000, 6)
+    client = new_sender(numbered_names(1_000, 6))
     for b in range(1_000):
         reply = client.batch("v", [[b, i, *[0] * 23] for i in range(100)], period=1)
         assert reply == ["OK", str(100 * (b + 1)), str(1_000 * (b + 1))], (b, reply)
@@ -20,7 +20,7 @@ def new_stacks():
 
 # Weights that don't tie make each pruning keep all that it may. The names are as long as any.
 def drawn_stacks(rng, max_nodes):
-    client, prunings, nodes = connect(1_000, 4_096), 0, 0
+    client, prunings, nodes = new_sender(numbered_names(1_000, 4_096)), 0, 0
     while prunings < 4:
         fanout, lines = rng.choice([3, 30, 1_000]), []
         for _ in range(100):

@@ -3,34 +3,18 @@
 # to go on working.
 import random
 
-from collector import Client, running
+from collector import Client, fill_with_releases, new_sender, running
 
 rng = random.Random(1)
-
-
-def connect(names):
-    client = Client()
-    assert client.send(f"NAMES {len(names)}", *names) == ["OK", str(len(names))]
-    return client
 
 
 def random_stacks(count, names):
     return [rng.sample(range(len(names)), 10) for _ in range(count)]
 
 
-# Sends the batch to one new release after another, and returns those that took it.
-def fill(client, prefix, stacks):
-    accepted = []
-    while (reply := client.batch(f"{prefix}{len(accepted)}", stacks))[:1] == ["OK"]:
-        accepted.append(f"{prefix}{len(accepted)}")
-
-    assert reply[:2] == ["ERR", "out_of_memory"], reply
-    return accepted
-
-
 def run_out_of_memory(names, lines):
     stacks = random_stacks(lines, names)
-    large = fill(connect(names), "large", stacks)
+    large = fill_with_releases(new_sender(names), "large", stacks)
     assert large
 
     reader = Client()
@@ -41,8 +25,8 @@ def run_out_of_memory(names, lines):
     # Smaller batches use up what's left.
     few_names = [f"small{i}" for i in range(100)]
     small_stacks = random_stacks(2_000, few_names)
-    sender = connect(few_names)
-    small = fill(sender, "small", small_stacks)
+    sender = new_sender(few_names)
+    small = fill_with_releases(sender, "small", small_stacks)
 
     # A release that exists is refused too, and the refused batches leave nothing behind. Free
     # memory drifts by a megabyte or two, so this batch needs 8 MB more than the one just refused.
@@ -60,8 +44,8 @@ def run_out_of_memory(names, lines):
 
 def refused_time_is_counted_when_full():
     names = [f"f{i}" for i in range(1_000)]
-    client = connect(names)
-    fill(client, "r", random_stacks(5_000, names))
+    client = new_sender(names)
+    fill_with_releases(client, "r", random_stacks(5_000, names))
     before = client.rows("TOP r0 own 10")
     reply = client.batch("r0", random_stacks(10_000, names), window=700)
     assert reply[:2] == ["ERR", "out_of_memory"]

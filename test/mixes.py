@@ -3,7 +3,15 @@
 # However full that leaves the built server, every request has to be answered.
 import random
 
-from collector import Client, connect, fill_with_releases, is_taken, running, store_long_names
+from collector import (
+    Client,
+    fill_to_the_brim,
+    had_room,
+    new_sender,
+    numbered_names,
+    running,
+    store_long_names,
+)
 
 REPORTS = ["TOP long own 1000", "TREE long 1000", "DIFF idle long total 1000"]
 
@@ -25,10 +33,10 @@ def names(rng):
 def take_turns(rng, senders, batches):
     staying = []
     for sender in senders:
-        is_taken(sender.send(rng.choice(batches)))
+        had_room(sender.send(rng.choice(batches)))
         if rng.random() < 0.1:
             sender.rows(f"TOP long own {rng.randint(1, 300)}")
-        if is_taken(sender.send(*names(rng))):
+        if had_room(sender.send(*names(rng))):
             staying.append(sender)
     return staying
 
@@ -40,13 +48,13 @@ def mix(rng, places):
     for sender in senders:
         assert sender.send("NAMES 1", "main") == ["OK", "1"]
     readers_to_come = places - len(senders) - 4
-    filler = connect(8_000, 6)
-    assert is_taken(filler.batch("idle", []))
+    filler = new_sender(numbered_names(8_000, 6))
+    assert had_room(filler.batch("idle", []))
     expected = [filler.rows(report) for report in REPORTS]
 
     for _ in range(rng.randint(1, 8)):
         senders = take_turns(rng, senders, batches)
-    fill_with_releases(filler)
+    fill_to_the_brim(filler)
 
     # More readers come and stay, and the senders go on sending.
     readers = [Client() for _ in range(readers_to_come)]
@@ -54,7 +62,7 @@ def mix(rng, places):
         reader.rows(f"TOP long own {rng.randint(1, 1_000)}")
     for request in batches:
         for sender in senders:
-            is_taken(sender.send(request))
+            had_room(sender.send(request))
         client = rng.choice(rng.choice([readers, senders]))
         assert [client.rows(report) for report in REPORTS] == expected
     assert rng.choice(senders).send("DROP long") == ["OK"]

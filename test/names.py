@@ -3,7 +3,7 @@
 import time
 from concurrent.futures import ThreadPoolExecutor
 
-from collector import Client, is_accepted, running, store_long_names, table
+from collector import Client, new_sender, offer_names, padded_names, running, store_long_names
 
 
 def close_all(clients):
@@ -13,19 +13,18 @@ def close_all(clients):
 
 
 def small_batches_from_a_large_table():
-    sender = Client()
-    assert sender.send(*table(0, 50_000, 120)) == ["OK", "50000"]
+    sender = new_sender(padded_names(0, 50_000, 120))
     assert sender.send("BATCH v1 10000 10000 1", "1 0 1") == ["OK", "10000", "10000"]
     assert sender.send("BATCH v1 10000 10000 0") == ["OK", "10000", "20000"]
 
 
 def sixty_senders():
     store_long_names()
-    requests = [table(sender, 50_000, 100) for sender in range(60)]
+    tables = [padded_names(sender, 50_000, 100) for sender in range(60)]
     senders, accepted = [], []
-    for request in requests:
+    for names in tables:
         senders.append(Client())
-        accepted.append(is_accepted(senders[-1], request))
+        accepted.append(offer_names(senders[-1], names))
 
     assert all(accepted[:10]) and not all(accepted)
     assert len(Client().rows("TOP long own 1000")) == 1000
@@ -33,12 +32,12 @@ def sixty_senders():
 
     close_all(senders)
     senders = [Client() for _ in range(10)]
-    assert all(map(is_accepted, senders, requests))
+    assert all(map(offer_names, senders, tables))
 
     close_all(senders)
     senders = [Client() for _ in range(60)]
     with ThreadPoolExecutor(60) as pool:
-        assert sum(pool.map(is_accepted, senders, requests)) >= 10
+        assert sum(pool.map(offer_names, senders, tables)) >= 10
     assert len(Client().rows("TOP long own 1000")) == 1000
 
 

@@ -1,6 +1,6 @@
 #!/usr/bin/env python3
 # Sends unmetered batches with many short names to a built server that has little memory.
-from collector import connect, running
+from collector import new_sender, numbered_names, running
 
 
 def pairs(start, end):
@@ -8,7 +8,7 @@ def pairs(start, end):
 
 
 def new_names_are_refused(count):
-    client = connect(count, 6)
+    client = new_sender(numbered_names(count, 6))
     assert client.batch("v1", []) == ["OK", "0", "1000"]
     assert client.batch("v1", pairs(0, count), period=1, window=700)[:2] == ["ERR", "out_of_memory"]
     assert client.send("DIFF v1 v1 own 1") == "OK 0 0 0 refused 700 700".split()
@@ -16,15 +16,16 @@ def new_names_are_refused(count):
 
 
 def known_names_are_taken():
-    client = connect(132_000, 6)
+    client = new_sender(numbered_names(132_000, 6))
     for start in range(0, 132_000, 12_000):
         assert client.batch("v1", pairs(start, start + 12_000))[0] == "OK"
     assert client.batch("v1", pairs(0, 132_000)) == ["OK", "1320000", "12000"]
 
 
-def largest_batch(functions, name_size):
+def largest_unmetered_batch_fits(functions, name_size):
     stacks = [[i % functions for i in range(at, at + 10)] for at in range(0, 1_000_000, 10)]
-    assert connect(functions, name_size).batch("v1", stacks) == ["OK", "1000000", "1000"]
+    client = new_sender(numbered_names(functions, name_size))
+    assert client.batch("v1", stacks) == ["OK", "1000000", "1000"]
 
 
 # Each of these was once let in, and then reset with no reply.
@@ -43,4 +44,4 @@ with running(STET_MEMORY="200M"):
 # These are the limits that README.md gives.
 for functions, size, memory in [(131_072, 6, "400M"), (200_000, 6, "440M"), (200_000, 335, "1300M")]:
     with running(STET_MEMORY=memory):
-        largest_batch(functions, size)
+        largest_unmetered_batch_fits(functions, size)

@@ -2,7 +2,7 @@
 # Asks the built server for one function's TREE, from the largest trees, once its memory is full.
 from concurrent.futures import ThreadPoolExecutor
 
-from collector import Client, connect, running
+from collector import Client, fill_with_releases, new_sender, numbered_names, running
 
 HOT = "000000"
 
@@ -24,20 +24,17 @@ def send_in_parts(client, release, stacks):
         assert client.batch(release, stacks[at : at + step])[0] == "OK"
 
 
-def fill(client):
+def fill_with_chains(client):
     for lines in [5_000, 200]:
-        stacks, taken = [[i] * 10 for i in range(lines)], 0
-        while (reply := client.batch(f"{lines}-{taken}", stacks))[:1] == ["OK"]:
-            taken += 1
-        assert reply[:2] == ["ERR", "out_of_memory"], reply
+        fill_with_releases(client, f"{lines}-", [[i] * 10 for i in range(lines)])
 
 
 def ask_when_full(nodes):
-    client, sent = connect(nodes // 3, 6), shapes(nodes)
+    client, sent = new_sender(numbered_names(nodes // 3, 6)), shapes(nodes)
     for release, stacks in sent.items():
         send_in_parts(client, release, stacks)
     assert all(int(row[2]) > 0.98 * nodes for row in client.rows("RELEASES"))
-    fill(client)
+    fill_with_chains(client)
 
     before = client.rows("RELEASES")
     for release, stacks in [*sent.items()] * 3:
@@ -49,9 +46,9 @@ def ask_when_full(nodes):
 
 # Each reader's connection once held on to megabytes after its reply, and the later ones were reset.
 def many_readers():
-    client = connect(99_000, 6)
+    client = new_sender(numbered_names(99_000, 6))
     send_in_parts(client, "flat", [[1 + i % 2, 0, i] for i in range(99_000)])
-    fill(client)
+    fill_with_chains(client)
 
     readers, query = [Client() for _ in range(60)], f"TREE flat 1000 {HOT}"
     expected = [["0", "0", "990000", HOT], ["1", "990000", "990000", "<folded>"]]
