@@ -42,10 +42,10 @@ pub unique type Account { id: Int } cleanup Tables.close(id)
 pub fn can_spare(bytes: Int) -> Bool { config.has_memory_for_growth(Tables.total() + bytes) }
 
 // Names keep partly used pages in their connection's heap, of every size that its lines have had.
-// This is an estimate, from measuring the worst mixes. test/mixes.py tries it.
+// This is an estimate, from measuring the worst mixes. The scripts in test/ try it.
 const bytes_per_table = 128 << 10
 
-// This is an estimate, from measuring names of many sizes. test/names.py fills a server to try it.
+// This is an estimate, from measuring names of many sizes. The scripts in test/ try it.
 fn memory_for(name: Str) -> Int {
   allocated = if name.size <= 128 { name.size + 16 } else { name.size * 4 / 3 }
   held = allocated + 48  // Its place in a list that grows by doubling.

@@ -8,13 +8,12 @@ import ./samples { Batch, Window }
 
 const max_releases = 1_000
 
-// These are estimates, from measuring the worst batches. test/memory.py fills a server to try them.
+// These are estimates, from measuring the worst batches. The scripts in test/ try them.
 const bytes_per_node = 200       // To build a node, rank it and keep it through a pruning.
 const copies_per_name = 8        // One sent, two kept, and the runtime's copies of those.
 const bytes_for_rows = 24 << 20  // To pick and write a report's rows, with the longest names.
 
-// A batch of many functions peaks later, while their rows are committed. test/metered.py and
-// test/new_names.py try these estimates.
+// A batch of many functions peaks later, while their rows are committed.
 const bytes_per_slot = 560        // A function's place in the meter and the names, with copies.
 const bytes_held_per_frame = 140  // What building the tree hasn't given back by then.
 

@@ -1,5 +1,5 @@
 #!/usr/bin/env python3
-# Runs the built server with the largest requests that it allows, and then with many senders.
+# The largest requests that the limits allow are answered exactly, and so are many senders at once.
 import random
 from concurrent.futures import ThreadPoolExecutor
 
@@ -14,7 +14,7 @@ def largest_requests():
     assert client.send("NAMES 100000", *NAMES[:100_000]) == ["OK", "100000"]
     assert client.send("NAMES 100000", *NAMES[100_000:]) == ["OK", "200000"]
 
-    # One function with very many callees once took quadratic time, and the request was killed.
+    # A function with very many callees has to be merged within the limit on processor time.
     batches = [
         [(0, i) for i in range(100_000)],
         [(0, i) for i in reversed(range(100_000, 200_000))],

@@ -1,5 +1,6 @@
 #!/usr/bin/env python3
-# Sends large metered batches to the built server, with little memory to spare.
+# The largest metered batches fit in the memory that README.md gives. One that doesn't fit is
+# refused with a reply, and adds only refused time to REGRESSIONS.
 import random
 
 from collector import Client, fill_with_releases, new_sender, numbered_names, running
@@ -23,7 +24,7 @@ def largest_metered_batch_fits(functions, name_size, cost, margin):
     assert [row[:4] for row in rows] == [[cost, margin, "0", cost]] * 1_000
 
 
-def run_out_of_memory():
+def batches_are_refused_when_full():
     # The longest names make the largest reply.
     reader = new_sender(numbered_names(2_500, 4_096))
     assert reader.batch("base", [[0]], requests=1)[0] == "OK"
@@ -58,4 +59,4 @@ with running(STET_MEMORY="1300M"):
 
 for max_nodes in ["2", "100000"]:
     with running("--max-nodes", max_nodes, STET_MEMORY="384M"):
-        run_out_of_memory()
+        batches_are_refused_when_full()

@@ -1,5 +1,6 @@
 #!/usr/bin/env python3
-# Gives the built server the least memory that README.md says it needs.
+# With the least memory that README.md gives, one release takes small batches through any number of
+# prunings. The figures are read from its text.
 import pathlib
 import random
 import re

@@ -1,17 +1,20 @@
 #!/usr/bin/env python3
-# Draws mixes of names, batches and reports from as many connections as fit, one request at a time.
-# However full that leaves the built server, every request has to be answered.
+# However senders mix names, batches and reports, and however full that leaves the server, every
+# request is answered as long as they come one at a time.
 import random
 
 from collector import (
     Client,
     fill_to_the_brim,
+    fill_with_releases,
     had_room,
     new_sender,
     numbered_names,
     running,
     store_long_names,
 )
+
+# ## Drawn mixes, from as many connections as fit
 
 REPORTS = ["TOP long own 1000", "TREE long 1000", "DIFF idle long total 1000"]
 
@@ -71,3 +74,32 @@ def mix(rng, places):
 for seed, (megabytes, max_nodes) in enumerate([(128, 2), (128, 100_000), (256, 2), (256, 20_000)]):
     with running("--max-nodes", str(max_nodes), STET_MEMORY=f"{megabytes}M"):
         mix(random.Random(seed), places=megabytes // 2)
+
+
+# ## Names between batches
+
+
+# Names that land among the freed pieces of a batch mustn't hold more memory than they're charged.
+def names_between_batches(count):
+    store_long_names(period=1)
+    senders = [new_sender(["main"]) for _ in range(count)]
+    filler = new_sender([f"f{i}" for i in range(400)])
+
+    lines = "\n".join("1" + " 0" * (1 + i % 50) for i in range(2_000))
+    for turn in range(50):
+        added = [f"{turn:0{size}}" for size in range(20, 401, 20)]
+        for sender in list(senders):
+            had_room(sender.send("BATCH v 1 1000 2000", lines))
+            if not had_room(sender.send("NAMES 20", *added)):
+                senders.remove(sender)
+
+    fill_with_releases(filler, "r", [[i] * 25 for i in range(400)], period=1)
+
+    reader = Client()
+    for report in ["TOP long own 1000", "TREE long 1000"]:
+        assert reader.send(report) == ["OK", "1000", "1000", "1000"]
+        assert all(len(reader.replies.readline()) > 4_096 for _ in range(1_000))
+
+
+with running(STET_MEMORY="256M"):
+    names_between_batches(120)

@@ -1,5 +1,5 @@
 #!/usr/bin/env python3
-# Opens more connections than the built server has room for.
+# A connection that the server has no room for is told `busy`, and costs the others nothing.
 import time
 
 from collector import Client, running

@@ -1,5 +1,6 @@
 #!/usr/bin/env python3
-# Fills the built server to the brim with senders' names, of many sizes.
+# However many names senders offer, each is told yes or no, and reports and DROP still work. A
+# sender's room comes back when it leaves.
 import random
 import socket
 import struct
@@ -75,7 +76,7 @@ def names_of_any_size():
     assert held[-1] > 0.9 * held[0], held
 
 
-# Under a high limit, the room that's kept free is a small share of it, so the count has to be close.
+# The room that's kept free is a small share of a high limit, so the count has to be close.
 def names_in_a_large_server():
     store_long_names()
     senders = fill_with_names(513)
@@ -84,8 +85,41 @@ def names_in_a_large_server():
     assert first.batch("largest", [[0] * 10] * 100_000)[:2] == ["ERR", "out_of_memory"]
 
 
+def close_all(clients):
+    for client in clients:
+        client.close()
+    time.sleep(1)
+
+
+# These have the table that README.md describes. They come one at a time, and then all at once.
+def sixty_senders():
+    store_long_names()
+    tables = [padded_names(sender, 50_000, 100) for sender in range(60)]
+    senders, accepted = [], []
+    for names in tables:
+        senders.append(Client())
+        accepted.append(offer_names(senders[-1], names))
+
+    assert all(accepted[:10]) and not all(accepted)
+    assert len(Client().rows("TOP long own 1000")) == 1000
+    assert senders[0].send("BATCH v1 10000 10000 1", "1 0 1") == ["OK", "10000", "10000"]
+
+    close_all(senders)
+    senders = [Client() for _ in range(10)]
+    assert all(map(offer_names, senders, tables))
+
+    close_all(senders)
+    senders = [Client() for _ in range(60)]
+    with ThreadPoolExecutor(60) as pool:
+        assert sum(pool.map(offer_names, senders, tables)) >= 10
+    assert len(Client().rows("TOP long own 1000")) == 1000
+
+
 with running(STET_MEMORY="256M"):
     names_of_any_size()
 
 with running(STET_MEMORY="1G"):
     names_in_a_large_server()
+
+with running(STET_MEMORY="256M"):
+    sixty_senders()

@@ -1,5 +1,5 @@
 #!/usr/bin/env python3
-# Writes as far ahead of its reading as README.md allows, on the built server.
+# A sender that's as far ahead of its reading as README.md allows gets every reply.
 import socket
 
 from collector import PORT, Client, new_sender, numbered_names, running

@@ -1,7 +1,5 @@
 #!/usr/bin/env python3
-# Offers a batch to a full server, and frees a little memory at a time until it's taken. So it's
-# tried with the least room that the server allows, however that's estimated. Each try has to be
-# counted or shown as refused, and has to leave room for reports.
+# A batch that only just fits, or only just doesn't, is either counted or shown as refused.
 import random
 
 from collector import (
@@ -13,6 +11,8 @@ from collector import (
     store_long_names,
 )
 
+# ## Memory is freed a little at a time
+
 
 def batch(functions, depth, ending):
     stacks = [functions[at : at + depth] for at in range(0, len(functions), depth)]
@@ -20,6 +20,9 @@ def batch(functions, depth, ending):
     return "\n".join([f"BATCH v 1 700 {len(lines)}{ending}", *lines])
 
 
+# Offers a batch to a full server, and drops one release after another until it's taken. So it's
+# tried with the least room that the server allows, however that's estimated. Reports have to work
+# afterward.
 def offer_until_taken(rng, known, added):
     store_long_names()
     client = new_sender(numbered_names(known + added, 6))
@@ -58,3 +61,30 @@ for seed, (known, added) in enumerate(sizes * 3):
 
 # The lowest limits have no room for the largest of these, but most have to get in.
 assert taken > len(sizes) * 3 // 2
+
+
+# ## The limit is raised a little at a time
+
+
+def singles(start, end):
+    return [[i] for i in range(start, end)]
+
+
+def add_functions_to_a_large_release():
+    client = new_sender(numbered_names(196_608, 6))
+    replies = [
+        client.batch("v", singles(at, at + 4_096), period=1, requests=5)
+        for at in range(0, 131_072, 4_096)
+    ]
+    assert all(map(had_room, replies))
+    reply = client.batch("v", singles(131_072, 196_608), period=1, window=700, requests=5)
+    if had_room(reply):
+        assert reply == ["OK", "196608", "32700"]
+    else:
+        assert client.send("DIFF v v own 1") == "OK 0 4096 4096 refused 700 700".split()
+        assert client.send("REGRESSIONS v v own 1")[-3:] == ["refused", "700", "700"]
+
+
+for megabytes in range(128, 161, 2):
+    with running("--max-nodes", "20000", STET_MEMORY=f"{megabytes}M"):
+        add_functions_to_a_large_release()
