@@ -24,6 +24,8 @@ pub table Rejection  | ends_connection: Bool | message: Str {
   out_of_memory      | false                 | "the server is short of memory"
 }
 
+// Clients get one code for any want of memory. It takes two cases here, since refusing names ends
+// the connection and refusing a batch doesn't.
 fn Rejection.code(self) -> Str {
   if self is :no_room_for_names { "out_of_memory" } else { @name }
 }

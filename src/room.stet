@@ -1,6 +1,7 @@
 // Decides whether there's memory to spare. The runtime's test for that counts the releases, but not
 // what connections hold, so their tables of names are counted here.
 import server/config
+import ./estimates { bytes_per_table }
 import ./names { FunctionName, SenderNames }
 import ./rejection { Rejection }
 
@@ -41,19 +42,6 @@ pub unique type Account { id: Int } cleanup Tables.close(id)
 
 pub fn can_spare(bytes: Int) -> Bool { config.has_memory_for_growth(Tables.total() + bytes) }
 
-// Names keep partly used pages in their connection's heap, of every size that its lines have had.
-// This is an estimate, from measuring the worst mixes. The scripts in test/ try it.
-const bytes_per_table = 128 << 10
-
-// This is an estimate, from measuring names of many sizes. The scripts in test/ try it.
-fn memory_for(name: Str) -> Int {
-  allocated = if name.size <= 128 { name.size + 16 } else { name.size * 4 / 3 }
-  held = allocated + 48  // Its place in a list that grows by doubling.
-
-  // When connections hold much of the memory, the runtime keeps a seventh back for them to grow.
-  held * 7 / 6
-}
-
 // A connection's table of names, which can grow only by being counted.
 pub unique type Sender { pub readonly table: SenderNames, account: Account }
 
@@ -65,7 +53,7 @@ pub fn Sender.add(edit self, take name: FunctionName, keep_free: Int) {
     last can_spare(bytes) returned true and bytes > keep_free + added.size
   }
 
-  bytes = memory_for(name) + if @table.names.is_empty() { bytes_per_table } else { 0 }
+  bytes = estimates.for_name(name) + if @table.names.is_empty() { bytes_per_table } else { 0 }
   if not can_spare(bytes + keep_free) { fail Rejection.no_room_for_names }
   @table.push(name)
   Tables.charge(@account.id, bytes)

@@ -13,7 +13,8 @@ test "a sender's room comes back however its connection ends, and nobody else's 
   tasks.isolated(() => {
     var leaving = Sender()
     for name in ["main", "parse"] { leaving.add(name, 0) }
-    expect Tables.total() == before + bytes_per_table + memory_for("main") + memory_for("parse")
+    expect Tables.total()
+      == before + bytes_per_table + estimates.for_name("main") + estimates.for_name("parse")
     if ending == "fail" { fail Rejection.bad_name }
     if ending == "panic" { panic("a bug") }
   }) catch _ {}

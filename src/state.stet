@@ -1,31 +1,17 @@
 // The state that all connections share. A change runs on a draft, so if it fails or panics, the
 // state stays as it was and the other connections carry on.
 import shared_state { SharedState, Table, Visitor }
-import ./names { NamesUsed, SenderNames }
+import ./names { SenderNames }
 import ./rejection { Rejection }
 import ./release { Release }
 import ./samples { Batch, Window }
 
 const max_releases = 1_000
 
-// These are estimates, from measuring the worst batches. The scripts in test/ try them.
-const bytes_per_node = 200       // To build a node, rank it and keep it through a pruning.
-const copies_per_name = 8        // One sent, two kept, and the runtime's copies of those.
-const bytes_for_rows = 24 << 20  // To pick and write a report's rows, with the longest names.
-
-// A batch of many functions peaks later, while their rows are committed.
-const bytes_per_slot = 560        // A function's place in the meter and the names, with copies.
-const bytes_held_per_frame = 140  // What building the tree hasn't given back by then.
-
-// Senders' names leave room for a batch of this size.
-const small_batch_frames = 5_000
-const small_batch_name_bytes = 128 << 10
-const bytes_of_drift = 4 << 20  // The runtime counts some freed memory as in use, for a while.
-
 pub shared port Shared = SharedState<State>
 
 pub type State {
-  max_nodes: Size,
+  pub readonly max_nodes: Size,
   pub readonly releases: Table<Text, Release> = Table(),
   // The windows of each release's refused batches, added up. This has to be counted when memory is
   // full, so its row is made along with the release, and editing it doesn't copy the release.
@@ -66,41 +52,6 @@ pub fn State.refused_ms(self, name: Str) -> Int {
   claim @releases.has(name) or result == 0
 
   @refused.get(name) else 0
-}
-
-// The memory that it may take to merge a batch, and then still answer any report.
-pub fn State.memory_needed(self, batch: Batch, sender: SenderNames) -> Int {
-  frames = batch.samples.sum(sample => sample.stack.size)
-  used = sender.used_by(batch.samples, _ => true)
-  to_merge = @memory_for(frames, used.bytes)
-  var to_commit = memory_to_commit(frames, used)
-
-  // An unmetered batch has rows only for its new names. Look for those only if it could matter.
-  if to_commit > to_merge
-      and batch.requests is none
-      and @releases.get(batch.release) is some(known) {
-    added = sender.used_by(batch.samples, name => known.names.id(name) is none)
-    to_commit = memory_to_commit(frames, added)
-  }
-
-  max(to_merge, to_commit)
-}
-
-// The memory that senders' names have to leave, for a small batch and any report.
-pub fn State.memory_to_keep_free(self) -> Int {
-  @memory_for(small_batch_frames, small_batch_name_bytes) + bytes_of_drift
-}
-
-// Each of a batch's frames may become a node, and each name that it uses may be new to the release.
-fn State.memory_for(self, frames: Int, name_bytes: Int) -> Int {
-  (@max_nodes + frames) * bytes_per_node + name_bytes * copies_per_name + bytes_for_rows
-}
-
-// No report runs during a commit, and most of this comes back after it, so it can use their room.
-fn memory_to_commit(frames: Int, used: NamesUsed) -> Int {
-  var slots = 1
-  while slots < used.count { slots *= 2 }  // Tables grow by doubling.
-  frames * bytes_held_per_frame + slots * bytes_per_slot + used.bytes * copies_per_name
 }
 
 // Merges the batch, or else returns why it's refused.

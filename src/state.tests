@@ -1,75 +1,9 @@
 import ./meter { Tally }
 import ./samples { Sample }
 
-// ## The memory that a batch is said to need
-
-type NameSize = Int where 1 <= it <= 4_096
-
-// A name that the batch uses, and the names that come before it in the sender's table, unused.
-data Used { size: NameSize, unused: List<NameSize> }
-
-fn needed(sender: SenderNames, stacks: [List<u32>]) -> Int {
-  sent = stacks.map(stack => Sample { count: 1, stack })
-  State(100).memory_needed(Batch { release: "v1", period: 1, window: 1, samples: sent }, sender)
-}
-
-fn table_of(sizes: [NameSize]) -> SenderNames {
-  var sender = SenderNames()
-  for size in sizes { sender.push("f".repeat(size)) }
-  sender
-}
-
-test "names that a batch doesn't use add nothing to what it needs" (
-  used: List<Used>,
-  last_unused: List<NameSize>,
-) {
-  var sizes = List<NameSize>(), ids = List<u32>()
-  for name in used {
-    sizes.extend(name.unused)
-    ids.push(u32(sizes.size))
-    sizes.push(name.size)
-  }
-
-  expect needed(table_of(sizes + last_unused), ids.map(id => [id]))
-    == needed(table_of(used.map(name => name.size)), List.filled_by(used.size, id => [u32(id)]))
-}
-
-test "a name that a batch uses is paid for once, however often it's used" (size: NameSize) {
-  stacks: List<List<u32>> = each([[0]], [[1, 0]], [[1], [0, 1, 0], [0]])
-  expect needed(table_of([size, 9]), stacks) - needed(table_of([1, 9]), stacks)
-    == (size - 1) * copies_per_name
-}
-
-test "the room that senders' names leave is enough for a small batch that's metered" {
-  sender = table_of(List.filled(small_batch_frames, small_batch_name_bytes / small_batch_frames))
-  sent = List.filled_by(small_batch_frames, id => Sample { count: 1, stack: [u32(id)] })
-  batch = Batch { release: "v1", period: 1, window: 1, samples: sent, requests: 1 }
-  state = State(each(2, 100_000))
-  expect state.memory_needed(batch, sender) <= state.memory_to_keep_free() - bytes_of_drift
-}
-
-test "an unmetered batch is charged for its new functions as a metered one is, and for no others" {
-  var sender = SenderNames(), state = State(2)
-  for id in 0..33_000 { sender.push("{id}") }
-  sent = List.filled_by(33_000, id => Sample { count: 1, stack: [u32(id)] })
-  batch = Batch { release: "v1", period: 1, window: 1, samples: sent }
-  metered = Batch { ..batch, requests: 1 }
-  to_merge = state.memory_for(sent.size, sender.names.sum(name => name.size))
-  to_commit = state.memory_needed(metered, sender)
-  expect to_commit > to_merge and state.memory_needed(batch, sender) == to_commit
-
-  state.merge(batch, sender)
-  state.merge(Batch { ..batch, release: "v2", samples: [] }, sender)
-  expect state.memory_needed(batch, sender) == to_merge
-  expect state.memory_needed(Batch { ..batch, release: "v2" }, sender) == to_commit
-  expect state.memory_needed(metered, sender) == to_commit
-}
-
-// ## Metering
-
 test "only a metered batch that's accepted reaches the meter" {
-  var state = State(100)
-  sender = table_of([1, 2])
+  var state = State(100), sender = SenderNames()
+  for name in ["f", "ff"] { sender.push(name) }
   sent: List<Sample> = [Sample { count: 3, stack: [1] }]
   batch = Batch { release: "v1", period: 10, window: 1, samples: sent, requests: 7 }
   heavy = List.filled(101, Sample { count: 1_000_000_000, stack: [0, 1] })

@@ -3,6 +3,7 @@ import net
 import shared_state
 import tasks
 import server/listener
+import ./estimates
 import ./names { SenderNames }
 import ./packed { PackedSamples }
 import ./protocol { max_line_size }
@@ -113,7 +114,7 @@ fn respond(edit connection: listener.Connection, edit sender: Sender) -> Text {
 }
 
 fn read_names(edit connection: listener.Connection, lines: Int, edit sender: Sender) {
-  keep_free = shared_state.read(Shared, state => state.memory_to_keep_free())
+  keep_free = shared_state.read(Shared, state => estimates.to_keep_free(state))
   for line in 1..=lines {
     name = protocol.parse_name(connection.read_line(max_line_size))
     sender.add(name, keep_free) catch Rejection(reason) {
@@ -148,7 +149,7 @@ type Outcome = taken(cpu: Int, observed_ms: Int) | refused(Rejection)
 
 // The whole batch is one change, so nobody sees its samples without its window.
 fn merge(batch: Batch, sender: SenderNames) -> Outcome {
-  needed = shared_state.read(Shared, state => state.memory_needed(batch, sender))
+  needed = shared_state.read(Shared, state => estimates.for_batch(state, batch, sender))
   has_memory = room.can_spare(needed)
   shared_state.change(Shared, (state, _) => {
     // A change may be run again on a new draft, so this is about one run.
