@@ -18,16 +18,18 @@ pub type Query =
   | diff(before: ReleaseName, after: ReleaseName, measure: Measure, limit: RowLimit)
   | regressions(before: ReleaseName, after: ReleaseName, measure: Measure, limit: RowLimit)
 
+pub data BatchHeader {
+  release: ReleaseName,
+  period: Period,
+  window: Window,
+  lines: LineCount,
+  requests: Requests?,
+}
+
 // The first line of a request. `lines` says how many more belong to it.
 pub type Request =
   | names(lines: LineCount)
-  | batch(
-    release: ReleaseName,
-    period: Period,
-    window: Window,
-    lines: LineCount,
-    requests: Requests?,
-  )
+  | batch(BatchHeader)
   | drop(release: ReleaseName)
   | query(Query)
 
@@ -36,13 +38,13 @@ pub fn parse_request(line: [u8]) -> Request {
   words = text.split(' ').list()
   match words[..] {
     ["NAMES", lines] => :names(parse_line_count(lines))
-    ["BATCH", release, period, window, lines, ..] if words.size <= 6 => :batch(
-      parse_release(release),
-      Period.of(parse_number(period)) else fail Rejection.bad_number,
-      Window.of(parse_number(window)) else fail Rejection.bad_number,
-      parse_line_count(lines),
-      words.get(5).map(word => parse_request_count(word)),
-    )
+    ["BATCH", release, period, window, lines, ..] if words.size <= 6 => :batch(BatchHeader {
+      release: parse_release(release),
+      period: Period.of(parse_number(period)) else fail Rejection.bad_number,
+      window: Window.of(parse_number(window)) else fail Rejection.bad_number,
+      lines: parse_line_count(lines),
+      requests: words.get(5).map(word => parse_request_count(word)),
+    })
     ["DROP", release] => :drop(parse_release(release))
     ["RELEASES"] => :query(:releases)
     ["TOP", release, measure, limit] =>

@@ -11,9 +11,14 @@ test "a sample is read at the edges of its limits, and refused past them" {
 
 test "a first line is read at the edges of its limits, and refused past them" {
   longest = "v".repeat(128)
-  expect parse_request("BATCH {longest} 10000000 86400000 100000")
-      is :batch(release, 10_000_000, 86_400_000, 100_000, none)
-    and release == longest
+  expect parse_request("BATCH {longest} 10000000 86400000 100000") == :batch(BatchHeader {
+    release: longest,
+    period: 10_000_000,
+    window: 86_400_000,
+    lines: 100_000,
+    requests: none,
+  })
+
   expect parse_request("BATCH {longest}v 1 1 0") fails :bad_release
   expect parse_request(
     each("BATCH v1 10000001 1 0", "BATCH v1 1 86400001 0", "TREE v1 0")
@@ -22,7 +27,8 @@ test "a first line is read at the edges of its limits, and refused past them" {
 
 test "a batch may end with a count of requests, and with nothing else" {
   count = each(0, 1, 1_000_000_000)
-  expect parse_request("BATCH v1 2 3 4 {count}") is :batch(_, 2, 3, 4, some(said)) and said == count
+  expect parse_request("BATCH v1 2 3 4 {count}")
+    == :batch(BatchHeader { release: "v1", period: 2, window: 3, lines: 4, requests: count })
   word = each("1000000001", "18446744073709551617", "-1", "-0", "+1", "1.0", "many", "")
   expect parse_request("BATCH v1 2 3 4 {word}") fails :bad_number
   expect parse_request("BATCH v1 2 3 4 {word} 1") fails :bad_request

@@ -54,7 +54,7 @@ pub fn State.refused_ms(self, name: Str) -> Int {
   @refused.get(name) else 0
 }
 
-// Merges the batch, or else returns why it's refused.
+// Merges the batch, or else returns why it's refused. `has_memory` says whether its estimate fits.
 pub fn State.offer(edit self, batch: Batch, sender: SenderNames, has_memory: Bool) -> Rejection? {
   spec was = (old @releases).get(batch.release) else Release()
   spec existed = (old @releases).has(batch.release)
@@ -94,6 +94,7 @@ pub fn State.offer(edit self, batch: Batch, sender: SenderNames, has_memory: Boo
   none
 }
 
+// Counts a refused batch's window. intake.stet calls this too, if `offer` was stopped partway.
 pub fn State.add_refused(edit self, name: Str, window: Window) {
   claim identical(@releases, old @releases) and only_changes(self, old self, name)
   claim @refused_ms(name)
