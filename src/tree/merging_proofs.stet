@@ -1,7 +1,5 @@
-// The lemmas for tree.stet, and the terms that only its proofs use.
+// The lemmas for merging.stet, and the terms that only its proofs use.
 part of tree
-
-// ## Merging
 
 // How a run of stacks that all have `function` at `depth` adds to the time of those before it.
 proof fn run_adds_up(
@@ -187,96 +185,5 @@ proof fn paid_is_below(node: Node) {
 spec fn have_paid_same(now: [Call], was: [Call]) -> Bool {
   every path: List<FunctionId> {
     path.is_empty() or paid_below(now, path) == paid_below(was, path)
-  }
-}
-
-// ## One function's tree
-
-// The total at this path below each of these calls, added up.
-spec fn total_in(parts: [read Call], path: [FunctionId]) -> Int {
-  parts.sum(part => total_at(part.node.value, path))
-}
-
-proof fn run_is_one_branch(parts: [read Call], start: Int, end: Int, function: FunctionId) {
-  require 0 <= start <= end <= parts.size
-  require every i in start..end { parts[i].function == function }
-  claim every path: List<FunctionId> {
-    total_below(parts[..end], path)
-      == total_below(parts[..start], path)
-        + if path.first() == function { total_in(parts[start..end], path[1..]) } else { 0 }
-  }
-}
-
-// ## Pruning
-
-spec fn stays(node: Node, cutoff: Rank, toll: Int, depth: Int) -> Bool {
-  (node.total, -depth) > cutoff or node.credit() > toll
-}
-
-// `cut` has just the nodes of `whole` that stay, with the same times.
-spec fn is_cut(whole: Node, cut: Node, cutoff: Rank, toll: Int, depth: Int) -> Bool {
-  every path: List<FunctionId> {
-    if node_at(whole, path) is some(node)
-        and (path.is_empty() or stays(node, cutoff, toll, depth + path.size - 1)) {
-      has_same_times(node_at(cut, path), node) and credit_at(cut, path) >= node.credit() - toll
-    } else {
-      node_at(cut, path) is none
-    }
-  }
-}
-
-spec fn are_cut(whole: [Call], cut: [Call], cutoff: Rank, toll: Int, depth: Int) -> Bool {
-  (every kept in cut {
-    any call in whole {
-      call.function == kept.function
-        and stays(call.node.value, cutoff, toll, depth)
-        and is_cut(call.node.value, kept.node.value, cutoff, toll, depth + 1)
-    }
-  })
-    and every call in whole {
-      if stays(call.node.value, cutoff, toll, depth) {
-        any kept in cut { kept.function == call.function }
-      }
-    }
-}
-
-proof fn cut_by_calls(whole: Node, cut: Node, cutoff: Rank, toll: Int, depth: Int) {
-  require cut.own == whole.own,
-    cut.credit() >= whole.credit() - toll,
-    cut.total == whole.total,
-    are_cut(whole.calls, cut.calls, cutoff, toll, depth)
-  claim is_cut(whole, cut, cutoff, toll, depth)
-}
-
-proof fn count_is_within_size(node: Node, depth: Int) {
-  claim every cutoff: Rank { count_above(node.calls, cutoff, depth) <= node.size }
-
-  prove every call in node.calls {
-    every cutoff: Rank {
-      count_above(call.node.calls, cutoff, depth + 1) <= call.node.size
-    }
-  } by {
-    count_is_within_size(call.node.value, depth + 1)
-  }
-}
-
-proof fn credit_covers_toll(calls: [Call], toll: Micros) {
-  claim toll * count_spared(calls, toll - 1) <= credit_in(calls)
-
-  if calls.last() is some(last) {
-    credit_covers_toll(calls[..calls.size - 1], toll)
-    credit_covers_toll(last.node.calls, toll)
-  }
-}
-
-proof fn cutoff_is_exact(ranks: [Rank], at: Int) {
-  require ranks.is_sorted(), 0 <= at < ranks.size
-  claim every cutoff: Rank {
-    (ranks.count(it => it > cutoff) < ranks.size - at) == (cutoff >= ranks[at])
-  } by {
-    // A lower cutoff lets in every rank from `at` on, which is too many.
-    if cutoff < ranks[at] {
-      prove ranks[at..].count(it => it > cutoff) == ranks.size - at
-    }
   }
 }
