@@ -1,6 +1,111 @@
 // The lemmas for merging.stet, and the terms that only its proofs use.
 part of tree
 
+// ## The steps of `merged_sorted`
+
+// What one call of it was given.
+spec data Merge { node: Node, batch: List<Sample>, period: Period, depth: Size }
+
+// `own` and `calls` are what the node's calls before `next_call` come to, with the stacks before
+// `start` merged into them.
+spec fn Merge.has_reached(self, own: Int, calls: [Call], next_call: Int, start: Int) -> Bool {
+  if not (0 <= next_call <= @node.calls.size and 0 <= start <= @batch.size) { return false }
+  was = @node.calls[..next_call]
+  done = @batch[..start]
+  own == @node.own + time_at_depth(done, @period, @depth)
+    and own + calls.sum(call => call.node.total)
+      == @node.own + was.sum(call => call.node.total) + time_of(done, @period)
+    and in_order(calls)
+    and all_precede(calls, @node.calls[next_call..], @batch[start..], @depth)
+    and functions_add_up(calls, was, done, @period, @depth)
+    and paths_add_up(calls, was, done, @period, @depth)
+    and have_at_most(calls, @node.credit() + time_of(done, @period))
+    and have_paid_same(calls, was)
+    and credit_in(calls) == credit_in(was) + time_in_frames(done, @period, @depth)
+}
+
+// A stack that ends at this node adds to its own time.
+proof fn stack_is_own(merge: Merge, own: Int, calls: [Call], next_call: Int, start: Int) {
+  require merge.has_reached(own, calls, next_call, start)
+  require start < merge.batch.size, merge.batch[start].stack.size == merge.depth
+  claim merge.has_reached(
+    own + merge.batch[start].count * merge.period,
+    calls,
+    next_call,
+    start + 1,
+  )
+}
+
+// A call that comes before all of the stacks that are left stays as it is.
+proof fn call_is_kept(merge: Merge, own: Int, calls: [Call], next_call: Int, start: Int) {
+  require merge.has_reached(own, calls, next_call, start), is_sorted_from(merge.batch, merge.depth)
+  require next_call < merge.node.calls.size, start < merge.batch.size
+  require merge.batch[start].stack.get(merge.depth) is some(next)
+    and merge.node.calls[next_call].function < next
+  claim merge.has_reached(own, calls + [merge.node.calls[next_call]], next_call + 1, start)
+
+  first_is_least(merge.batch, start, merge.depth)
+}
+
+// The stacks from `start` to `end` all go through `added`, which may replace the next call.
+proof fn run_is_merged(
+  merge: Merge,
+  own: Int,
+  calls: [Call],
+  next_call: Int,
+  start: Int,
+  end: Int,
+  before: Node,
+  added: Call,
+) {
+  require merge.has_reached(own, calls, next_call, start), is_sorted_from(merge.batch, merge.depth)
+  require start < end <= merge.batch.size
+  require every i in start..end { merge.batch[i].stack.get(merge.depth) == added.function }
+  require end == merge.batch.size or merge.batch[end].stack.get(merge.depth) != added.function
+  require next_call == merge.node.calls.size
+    or added.function <= merge.node.calls[next_call].function
+
+  spec is_known =
+    next_call < merge.node.calls.size and merge.node.calls[next_call].function == added.function
+
+  require identical(before, if is_known { merge.node.calls[next_call].node.value } else { Node() })
+  require is_merged(
+    added.node.value,
+    before,
+    merge.batch[start..end],
+    merge.period,
+    merge.depth + 1,
+  )
+
+  claim merge.has_reached(own, calls + [added], next_call + Int(is_known), end)
+
+  run_is_sorted(merge.batch, start, end, added.function, merge.depth)
+  run_adds_up(merge.batch, merge.period, start, end, added.function, merge.depth)
+  run_has_callees(merge.batch, merge.period, start, end, added.function, merge.depth)
+  run_has_frames(merge.batch, merge.period, start, end, merge.depth)
+  run_follows_paths(merge.batch, merge.period, start, end, added.function, merge.depth)
+}
+
+// Once every stack is merged, the calls that are left stay as they are.
+proof fn merge_is_done(merge: Merge, calls: [Call], next_call: Int, node: Node) {
+  require merge.has_reached(node.own, calls, next_call, merge.batch.size)
+  require is_sorted_from(merge.batch, merge.depth)
+  require node.calls == calls + merge.node.calls[next_call..]
+  require node.folded == merge.node.folded, node.paid == merge.node.paid
+  claim is_merged(node, merge.node, merge.batch, merge.period, merge.depth)
+
+  total_is_below(merge.node)
+  total_is_below(node)
+  paid_is_below(merge.node)
+  paid_is_below(node)
+
+  // The calls that are left add the same to each path, before and after.
+  prove paths_add_up(node.calls, merge.node.calls, merge.batch, merge.period, merge.depth)
+  prove time_under(merge.batch, merge.period, [], merge.depth) == time_of(merge.batch, merge.period)
+}
+
+// ## Terms and lemmas for those steps
+
 // How a run of stacks that all have `function` at `depth` adds to the time of those before it.
 proof fn run_adds_up(
   batch: [Sample],
@@ -107,18 +212,6 @@ proof fn run_follows_paths(
       or time_under(batch[..end], period, path, depth)
         == time_under(batch[..start], period, path, depth)
           + if path[0] == function { time_under(run, period, path[1..], depth + 1) } else { 0 }
-  }
-}
-
-spec fn callees_add_up(
-  now: [Call],
-  was: [Call],
-  batch: [Sample],
-  period: Period,
-  depth: Int,
-) -> Bool {
-  every f: FunctionId {
-    time_in_callees(now, f) == time_in_callees(was, f) + time_calling(batch, period, f, depth)
   }
 }
 
