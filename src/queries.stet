@@ -44,9 +44,9 @@ fn top(release: Release, measure: Measure, limit: Size) -> Text {
 fn outline(release: Release, function: Text?, limit: Size) -> Text {
   profile = release.profile
   shown = if function is some(name) {
-    profile.tree_of(release.names.id(name) else fail Rejection.no_function).pruned(limit)
+    profile.tree_of(release.names.id(name) else fail Rejection.no_function).heaviest(limit)
   } else {
-    profile.root.pruned(limit)
+    profile.root.heaviest(limit)
   }
 
   var rows = List<Row>()

@@ -74,7 +74,7 @@ test "a function's calls are added up path by path, from the outermost in each s
 }
 
 test "what was pruned from a function's callees is folded, whether its node was kept or not" {
-  root = tree_of([([0, 1], 50), ([0, 1, 2], 2), ([2, 1], 3)]).pruned(2)
+  root = tree_of([([0, 1], 50), ([0, 1, 2], 2), ([2, 1], 3)]).heaviest(2)
   expect root.outline() == "0=52(1=52(*=2)) *=3"
   expect root.starting_at(1, 53, 55).outline() == "1=55(*=2)"
   expect root.starting_at(2, 2, 5).outline() == "2=5(*=3)"
@@ -83,16 +83,16 @@ test "what was pruned from a function's callees is folded, whether its node was 
 // ## Pruning
 
 test "tiny siblings are folded into one child, and a later stack can grow there again" {
-  var root = tree_of([([0, 0], 50), ([0, 1, 1], 2), ([0, 2], 3), ([1], 1)]).pruned(2)
+  var root = tree_of([([0, 0], 50), ([0, 1, 1], 2), ([0, 2], 3), ([1], 1)]).heaviest(2)
   expect root.outline() == "0=55(0=50 *=5) *=1"
   root.add([([0, 2], 4)])
   expect root.outline() == "0=59(0=50 2=4 *=5) *=1"
-  expect root.pruned(2).outline() == "0=59(0=50 *=9) *=1"
+  expect root.heaviest(2).outline() == "0=59(0=50 *=9) *=1"
 }
 
 test "a long chain is shortened, and siblings that tie are folded together" {
-  expect tree_of([([0, 1, 2, 0, 1], 7)]).pruned(2).outline() == "0=7(1=7(*=7))"
-  expect tree_of([([0], 7), ([1], 7), ([2], 7)]).pruned(2).outline() == "*=21"
+  expect tree_of([([0, 1, 2, 0, 1], 7)]).heaviest(2).outline() == "0=7(1=7(*=7))"
+  expect tree_of([([0], 7), ([1], 7), ([2], 7)]).heaviest(2).outline() == "*=21"
 }
 
 test "a node is kept, unchanged, if it and its equals and betters all fit" (stacks: Stacks) {
@@ -104,7 +104,7 @@ test "a node is kept, unchanged, if it and its equals and betters all fit" (stac
       <= limit
   })
 
-  expect root.pruned(limit).paths() == expected
+  expect root.heaviest(limit).paths() == expected
 }
 
 test "a toll spares a light branch that's new, once the heavy one has run out of credit" {
@@ -116,5 +116,5 @@ test "a toll spares a light branch that's new, once the heavy one has run out of
   root.add([([1], 6), ([2], 1)])
   expect root.toll(1) == 4
   expect root.pruned(1, 4).outline() == "0=10 1=6 *=7"
-  expect root.pruned(1).outline() == "0=10 *=13"
+  expect root.heaviest(1).outline() == "0=10 *=13"
 }

@@ -42,19 +42,13 @@ pub fn Node.starting_at(self, function: FunctionId, own: Micros, total: Micros) 
 // The search stops at the first call on each path, so that a recursion counts once.
 fn Node.list_outermost(self, function: FunctionId, edit found: List<read Call>) {
   from self
-  claim found.sum(it => it.node.total) - found.sum(it => it.node.own)
-    == (old found).sum(it => it.node.total)
-      - (old found).sum(it => it.node.own)
-      + time_in_callees(@calls, function)
+  claim callees_of(found) == callees_of(old found) + time_in_callees(@calls, function)
   claim every path: List<FunctionId> {
     total_in(found, path) == total_in(old found, path) + time_from(@calls, function, path)
   }
 
   for at, call in @calls {
-    invariant found.sum(it => it.node.total) - found.sum(it => it.node.own)
-      == (old found).sum(it => it.node.total)
-        - (old found).sum(it => it.node.own)
-        + time_in_callees(@calls[..at], function)
+    invariant callees_of(found) == callees_of(old found) + time_in_callees(@calls[..at], function)
 
     if call.function == function {
       found.push(call)

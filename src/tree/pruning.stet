@@ -7,6 +7,8 @@ type Rank = (Int, Int)
 
 fn rank(node: Node, depth: Int) -> Rank { (node.total, -depth) }
 
+// ## Credit and tolls
+
 // Rank alone would shut out new branches. An old node has had the whole release to gain its total,
 // and a new one only the time since the last pruning. So each pruning also charges every node the
 // same toll, and spares those that can more than pay it. Old nodes that gain little run out of
@@ -43,11 +45,14 @@ pub fn Node.toll(self, limit: Size) -> Micros {
   credits[credits.size - limit - 1]
 }
 
-// How many nodes in these branches have more credit than `toll`.
-pub spec fn count_spared(calls: [Call], toll: Int) -> Int {
+// A toll spares a node that can more than pay it.
+pub spec fn spares(toll: Int?, node: Node) -> Bool { toll is some(due) and node.credit() > due }
+
+// How many nodes in these branches `toll` spares.
+pub spec fn count_spared(calls: [Call], toll: Int?) -> Int {
   claim result >= 0
 
-  calls.sum(call => Int(call.node.credit() > toll) + count_spared(call.node.calls, toll))
+  calls.sum(call => Int(spares(toll, call.node.value)) + count_spared(call.node.calls, toll))
 }
 
 fn Node.list_credits(self, edit credits: List<Micros>) {
@@ -67,17 +72,25 @@ fn Node.list_credits(self, edit credits: List<Micros>) {
   }
 }
 
-// Returns the tree with at most `limit` of its highest-ranking nodes, and those that `toll` spares,
-// which by default is none. Nodes that tie are kept or folded together, so the result doesn't
-// depend on how the functions happen to be numbered.
-pub fn Node.pruned(self, limit: Size, toll: Micros = samples.max_micros) -> Node {
+// ## Choosing what stays
+
+// Returns the tree with at most `limit` of its highest-ranking nodes, as TREE shows it.
+pub fn Node.heaviest(self, limit: Size) -> Node {
+  claim result.total == @total and result.own == @own and result.size <= limit
+  claim shows_no_more(result.calls, @calls)
+  claim keeps_heaviest(self, result, limit, none)
+
+  proof count_is_within_size(self, 0)
+  proof none_are_spared(@calls)
+  if @size <= limit { return self }
+  @above(@cutoff(limit), none, 0)
+}
+
+// Returns the tree with those same nodes and the ones that `toll` spares, for a release to keep.
+pub fn Node.pruned(self, limit: Size, toll: Micros) -> Node {
   claim result.total == @total and result.own == @own
   claim result.size <= limit + count_spared(@calls, toll)
-  claim every f: FunctionId { time_in(result.calls, f) <= time_in(@calls, f) }
-  claim every f: FunctionId {
-    time_in_callees(result.calls, f) <= time_in_callees(@calls, f)
-  }
-
+  claim shows_no_more(result.calls, @calls)
   claim keeps_heaviest(self, result, limit, toll)
 
   // No path loses more credit than the toll, and every node that can pay all of it does. A tree
@@ -89,22 +102,24 @@ pub fn Node.pruned(self, limit: Size, toll: Micros = samples.max_micros) -> Node
 
   proof count_is_within_size(self, 0)
   if @size <= limit { return self }
-  var ranks = List<Rank>()
-  @list_ranks(0, edit ranks)
-  ranks.sort()
-  cutoff = ranks[ranks.size - limit - 1]
-  proof cutoff_is_exact(ranks, ranks.size - limit - 1)
-  @above(cutoff, toll, 0)
+  @above(@cutoff(limit), toll, 0)
+}
+
+// No function has gained any time, and nor have its callees.
+pub spec fn shows_no_more(now: [Call], was: [Call]) -> Bool {
+  every f: FunctionId {
+    time_in(now, f) <= time_in(was, f) and time_in_callees(now, f) <= time_in_callees(was, f)
+  }
 }
 
 // A node is kept, with the same times, exactly when it fits along with its equals and betters, or
-// has more credit than the toll.
-pub spec fn keeps_heaviest(whole: Node, kept: Node, limit: Int, toll: Int) -> Bool {
+// is spared by the toll, if there is one.
+pub spec fn keeps_heaviest(whole: Node, kept: Node, limit: Int, toll: Int?) -> Bool {
   every path: List<FunctionId> {
     if node_at(whole, path) is some(node)
         and (path.is_empty()
           or rivals(whole, node.total, path.size) <= limit
-          or node.credit() > toll) {
+          or spares(toll, node)) {
       has_same_times(node_at(kept, path), node)
     } else {
       node_at(kept, path) is none
@@ -131,6 +146,22 @@ spec fn has_same_times(found: Node?, node: Node) -> Bool {
   found is some(kept) and kept.own == node.own and kept.total == node.total
 }
 
+// The lowest rank that at most `limit` nodes outrank. So nodes that tie are kept or folded
+// together, and the result doesn't depend on how the functions happen to be numbered.
+fn Node.cutoff(self, limit: Size) -> Rank {
+  require limit < @size
+  claim every other: Rank {
+    (count_above(@calls, other, 0) <= limit) == (other >= result)
+  }
+
+  var ranks = List<Rank>()
+  @list_ranks(0, edit ranks)
+  ranks.sort()
+  cutoff = ranks[ranks.size - limit - 1]
+  proof cutoff_is_exact(ranks, ranks.size - limit - 1)
+  cutoff
+}
+
 // Adds the rank of every node below this one, whose children are at `depth`.
 fn Node.list_ranks(self, depth: Int, edit ranks: List<Rank>) {
   claim every cutoff: Rank {
@@ -149,19 +180,18 @@ fn Node.list_ranks(self, depth: Int, edit ranks: List<Rank>) {
   }
 }
 
-// Returns the tree with every branch that neither outranks `cutoff` nor is spared by `toll` folded
-// into its parent's `folded`. The rest pay as much of the toll as they can.
-fn Node.above(self, cutoff: Rank, toll: Micros, depth: Int) -> Node {
-  claim result.total == @total and result.own == @own
-  claim result.credit() == max(@credit() - toll, 0)
-  claim result.size <= count_above(@calls, cutoff, depth) + count_spared(@calls, toll)
-  claim every f: FunctionId { time_in(result.calls, f) <= time_in(@calls, f) }
-  claim every f: FunctionId {
-    time_in_callees(result.calls, f) <= time_in_callees(@calls, f)
-  }
+// ## Folding the rest
 
+// Returns the tree with every branch that neither outranks `cutoff` nor is spared by a toll folded
+// into its parent's `folded`. If there's a toll, the rest pay as much of it as they can.
+fn Node.above(self, cutoff: Rank, toll: Micros?, depth: Int) -> Node {
+  spec due = toll else 0
+  claim result.total == @total and result.own == @own
+  claim result.credit() == max(@credit() - due, 0)
+  claim result.size <= count_above(@calls, cutoff, depth) + count_spared(@calls, toll)
+  claim shows_no_more(result.calls, @calls)
   claim is_cut(self, result, cutoff, toll, depth)
-  claim credit_in(result.calls) + toll * count_spared(@calls, toll - 1) <= credit_in(@calls)
+  claim credit_in(result.calls) + due * count_spared(@calls, due - 1) <= credit_in(@calls)
 
   var calls = List<Call>(), folded = @folded
   for at, call in @calls {
@@ -169,14 +199,10 @@ fn Node.above(self, cutoff: Rank, toll: Micros, depth: Int) -> Node {
       == @folded + @calls[..at].sum(done => done.node.total)
     invariant calls.sum(kept => 1 + kept.node.size)
       <= count_above(@calls[..at], cutoff, depth) + count_spared(@calls[..at], toll)
-    invariant have_at_most(calls, max(@credit() - toll, 0))
-    invariant credit_in(calls) + toll * count_spared(@calls[..at], toll - 1)
+    invariant have_at_most(calls, max(@credit() - due, 0))
+    invariant credit_in(calls) + due * count_spared(@calls[..at], due - 1)
       <= credit_in(@calls[..at])
-    invariant every f: FunctionId { time_in(calls, f) <= time_in(@calls[..at], f) }
-    invariant every f: FunctionId {
-      time_in_callees(calls, f) <= time_in_callees(@calls[..at], f)
-    }
-
+    invariant shows_no_more(calls, @calls[..at])
     invariant in_order(calls) and every kept in calls {
       every later in @calls[at..] { kept.function < later.function }
     }
@@ -184,16 +210,17 @@ fn Node.above(self, cutoff: Rank, toll: Micros, depth: Int) -> Node {
     // So far, a call has been kept exactly when it stays, and cut in the same way.
     invariant are_cut(@calls[..at], calls, cutoff, toll, depth)
 
-    if rank(call.node.value, depth) > cutoff or call.node.credit() > toll {
+    is_spared = toll is some(amount) and call.node.credit() > amount
+    if rank(call.node.value, depth) > cutoff or is_spared {
       child = call.node.above(cutoff, toll, depth + 1)
       calls.push(Call { function: call.function, node: Frozen.of(child) })
     } else {
-      proof credit_covers_toll(call.node.calls, toll)
+      proof credit_covers_toll(call.node.calls, due)
       folded += call.node.total
     }
   }
 
-  cut = node_of(@own, folded, min(@paid + toll, @total), calls)
+  cut = node_of(@own, folded, min(@paid + (toll else 0), @total), calls)
   proof cut_by_calls(self, cut, cutoff, toll, depth)
   cut
 }

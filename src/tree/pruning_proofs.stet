@@ -1,23 +1,24 @@
 // The lemmas for pruning.stet, and the terms that only its proofs use.
 part of tree
 
-spec fn stays(node: Node, cutoff: Rank, toll: Int, depth: Int) -> Bool {
-  (node.total, -depth) > cutoff or node.credit() > toll
+spec fn stays(node: Node, cutoff: Rank, toll: Int?, depth: Int) -> Bool {
+  (node.total, -depth) > cutoff or spares(toll, node)
 }
 
 // `cut` has just the nodes of `whole` that stay, with the same times.
-spec fn is_cut(whole: Node, cut: Node, cutoff: Rank, toll: Int, depth: Int) -> Bool {
+spec fn is_cut(whole: Node, cut: Node, cutoff: Rank, toll: Int?, depth: Int) -> Bool {
   every path: List<FunctionId> {
     if node_at(whole, path) is some(node)
         and (path.is_empty() or stays(node, cutoff, toll, depth + path.size - 1)) {
-      has_same_times(node_at(cut, path), node) and credit_at(cut, path) >= node.credit() - toll
+      has_same_times(node_at(cut, path), node)
+        and credit_at(cut, path) >= node.credit() - (toll else 0)
     } else {
       node_at(cut, path) is none
     }
   }
 }
 
-spec fn are_cut(whole: [Call], cut: [Call], cutoff: Rank, toll: Int, depth: Int) -> Bool {
+spec fn are_cut(whole: [Call], cut: [Call], cutoff: Rank, toll: Int?, depth: Int) -> Bool {
   (every kept in cut {
     any call in whole {
       call.function == kept.function
@@ -32,9 +33,9 @@ spec fn are_cut(whole: [Call], cut: [Call], cutoff: Rank, toll: Int, depth: Int)
     }
 }
 
-proof fn cut_by_calls(whole: Node, cut: Node, cutoff: Rank, toll: Int, depth: Int) {
+proof fn cut_by_calls(whole: Node, cut: Node, cutoff: Rank, toll: Int?, depth: Int) {
   require cut.own == whole.own,
-    cut.credit() >= whole.credit() - toll,
+    cut.credit() >= whole.credit() - (toll else 0),
     cut.total == whole.total,
     are_cut(whole.calls, cut.calls, cutoff, toll, depth)
   claim is_cut(whole, cut, cutoff, toll, depth)
@@ -49,6 +50,15 @@ proof fn count_is_within_size(node: Node, depth: Int) {
     }
   } by {
     count_is_within_size(call.node.value, depth + 1)
+  }
+}
+
+proof fn none_are_spared(calls: [Call]) {
+  claim count_spared(calls, none) == 0
+
+  if calls.last() is some(last) {
+    none_are_spared(calls[..calls.size - 1])
+    none_are_spared(last.node.calls)
   }
 }
 
