@@ -1,15 +1,14 @@
 // Proves that neither how often a release is sampled nor how long it's observed changes what TOP
 // and DIFF say about it, and that neither rates nor traffic make a regression. There's no code
 // here, only what follows from the claims on merging.
+import ./diff
 import ./growth
-import ./hotspots
 import ./meter { Tally }
 import ./names { SenderNames }
 import ./per_request { exact_cost, is_metered }
-import ./protocol { Measure }
 import ./regressions
 import ./release { Release, has_counted, has_metered, own_named, total_named }
-import ./samples { Batch, time_of }
+import ./samples { Batch, Measure, time_of }
 
 // `long` saw the same stacks as `short`, each for `times` as long, in a window `times` as long.
 // The two may have been sampled at any rates.
@@ -107,8 +106,8 @@ pub proof fn length_is_ignored(
   limit: Size,
 ) {
   require in_proportion(short, long, times), short.profile.observed_ms > 0, times > 0
-  claim hotspots.grown(short, long, measure, limit).is_empty()
-  claim hotspots.grown(long, short, measure, limit).is_empty()
+  claim diff.grown(short, long, measure, limit).is_empty()
+  claim diff.grown(long, short, measure, limit).is_empty()
 }
 
 // ## Cost per request

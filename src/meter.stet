@@ -1,9 +1,8 @@
 // What a release's metered batches add up to. It's kept apart from the profile, so that neither
 // other batches nor pruning can change it.
 import shared_state { Table, Visitor }
-import ./protocol { Measure }
 import ./samples {
-  FunctionId, Micros, Period, Requests, Sample, time_ending_in, time_of, time_with,
+  FunctionId, Measure, Micros, Period, Requests, Sample, time_ending_in, time_of, time_with,
 }
 
 pub type Sum = i128 where it >= 0

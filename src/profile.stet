@@ -1,7 +1,7 @@
 // Where one release's processor time went.
 import ./rejection { Rejection }
 import ./samples {
-  FunctionId, Micros, Period, Sample, Window, ids_are_below, time_calling, time_ending_in,
+  FunctionId, Measure, Micros, Period, Sample, Window, ids_are_below, time_calling, time_ending_in,
   time_in_frames, time_in_outermost, time_of, time_under, time_with,
 }
 import ./tree { Node, TimeByCaller }
@@ -9,6 +9,13 @@ import ./tree { Node, TimeByCaller }
 // `own` is the time in the function's own code, and `total` includes all that it calls.
 // `outermost_own` is the part of `own` that isn't in a recursive call.
 pub data Cost { own: Micros = 0, total: Micros = 0, outermost_own: Micros = 0 }
+
+pub fn Cost.measured(self, measure: Measure) -> Micros {
+  match measure {
+    :own => @own
+    :total => @total
+  }
+}
 
 // One of the batches that a profile has been sent. Only proofs use this.
 data Sent { batch: List<Sample>, period: Period }

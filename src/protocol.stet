@@ -1,14 +1,12 @@
 // Parses the lines that clients send. README.md lists the commands.
 import ./names { FunctionName }
 import ./rejection { Rejection }
-import ./samples { Count, FunctionId, Period, ReleaseName, Requests, Sample, Window }
+import ./samples { Count, FunctionId, Measure, Period, ReleaseName, Requests, Sample, Window }
 
 pub const max_line_size = 16 << 10
 
 type LineCount = Int where 0 <= it <= 100_000
 type RowLimit = Int where 1 <= it <= 1_000
-
-pub type Measure = own | total
 
 pub type Query =
   | releases

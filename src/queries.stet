@@ -1,32 +1,35 @@
-// The commands that only read. Each returns its whole reply.
-import ./hotspots
+// Writes the reply to each report. The rows of TOP, DIFF and REGRESSIONS are found in the files of
+// those names, and those of TREE and CALLERS in tree/.
+import ./diff
 import ./names { ReleaseNames }
-import ./protocol { Measure, Query }
+import ./protocol { Query }
 import ./ranking { Ranking, Row }
 import ./regressions
 import ./rejection { Rejection }
 import ./release { Release }
+import ./samples { Measure }
 import ./state { State }
+import ./top
 import ./tree { Node }
 
 pub fn run(state: State, query: Query) -> Text {
   match query {
-    :releases => releases(state)
-    :top(name, measure, limit) => top(state.release(name), measure, limit)
-    :tree(name, limit, function) => outline(state.release(name), function, limit)
-    :callers(name, limit, function) => callers(state.release(name), function, limit)
+    :releases => releases_reply(state)
+    :top(name, measure, limit) => top_reply(state.release(name), measure, limit)
+    :tree(name, limit, function) => tree_reply(state.release(name), function, limit)
+    :callers(name, limit, function) => callers_reply(state.release(name), function, limit)
     :diff(before, after, measure, limit) => {
       warning = refused_times(state.refused_ms(before), state.refused_ms(after))
-      diff(state.release(before), state.release(after), measure, limit, warning)
+      diff_reply(state.release(before), state.release(after), measure, limit, warning)
     }
     :regressions(before, after, measure, limit) => {
       warning = refused_times(state.refused_ms(before), state.refused_ms(after))
-      regressed(state.release(before), state.release(after), measure, limit, warning)
+      regressions_reply(state.release(before), state.release(after), measure, limit, warning)
     }
   }
 }
 
-fn releases(state: State) -> Text {
+fn releases_reply(state: State) -> Text {
   rows = state.releases.keys().sorted().map(name => {
     profile = state.releases.at(name).profile
     Row { numbers: [profile.root.total, profile.observed_ms, profile.root.size], name }
@@ -35,13 +38,13 @@ fn releases(state: State) -> Text {
   listing(rows, [])
 }
 
-fn top(release: Release, measure: Measure, limit: Size) -> Text {
+fn top_reply(release: Release, measure: Measure, limit: Size) -> Text {
   profile = release.profile
-  listing(hotspots.hottest(release, measure, limit), [profile.root.total, profile.observed_ms])
+  listing(top.hottest(release, measure, limit), [profile.root.total, profile.observed_ms])
 }
 
 // Shows the heaviest nodes. The rest are folded for this reply, so that its rows still add up.
-fn outline(release: Release, function: Text?, limit: Size) -> Text {
+fn tree_reply(release: Release, function: Text?, limit: Size) -> Text {
   profile = release.profile
   shown = if function is some(name) {
     profile.tree_of(release.names.id(name) else fail Rejection.no_function).heaviest(limit)
@@ -68,7 +71,7 @@ fn list_children(parent: Node, depth: Int, functions: ReleaseNames, edit rows: L
   }
 }
 
-fn callers(release: Release, name: Str, limit: Size) -> Text {
+fn callers_reply(release: Release, name: Str, limit: Size) -> Text {
   function = release.names.id(name) else fail Rejection.no_function
   found = release.profile.callers(function)
   var ranking = Ranking(limit)
@@ -84,14 +87,26 @@ fn callers(release: Release, name: Str, limit: Size) -> Text {
   listing(ranking.finish(), [release.profile.cost(function).total])
 }
 
-fn diff(before: Release, after: Release, measure: Measure, limit: Size, warning: Str) -> Text {
+fn diff_reply(
+  before: Release,
+  after: Release,
+  measure: Measure,
+  limit: Size,
+  warning: Str,
+) -> Text {
   proved require before.profile.observed_ms > 0 and after.profile.observed_ms > 0
 
-  rows = hotspots.grown(before, after, measure, limit)
-  listing(rows, [hotspots.overall_rate(before), hotspots.overall_rate(after)], warning)
+  rows = diff.grown(before, after, measure, limit)
+  listing(rows, [diff.overall_rate(before), diff.overall_rate(after)], warning)
 }
 
-fn regressed(before: Release, after: Release, measure: Measure, limit: Size, warning: Str) -> Text {
+fn regressions_reply(
+  before: Release,
+  after: Release,
+  measure: Measure,
+  limit: Size,
+  warning: Str,
+) -> Text {
   found = regressions.find(before, after, measure, limit)
   summary = [found.cost_before, found.cost_after, before.meter.requests, after.meter.requests]
   listing(found.rows, summary, warning)

@@ -1,10 +1,10 @@
-// Finds the functions whose cost per request grew by more than chance explains.
+// REGRESSIONS: finds the functions whose cost per request grew by more than chance explains.
 import ./growth
 import ./per_request { exact_cost, exact_margin, exact_period, is_metered }
-import ./protocol { Measure }
 import ./ranking { Ranking, Row, covers, is_ranked, rows_named }
 import ./rejection { Rejection }
 import ./release { Release }
+import ./samples { Measure }
 
 // The two costs are the whole program's.
 pub data Report { rows: List<Row>, cost_before: i128, cost_after: i128 }

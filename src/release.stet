@@ -3,8 +3,7 @@ import shared_state { Visitor }
 import ./meter { Meter, Tally, has_gained }
 import ./names { ReleaseNames, SenderNames }
 import ./profile { Cost, Profile }
-import ./protocol { Measure }
-import ./samples { Batch, FunctionId, Sample, time_ending_in, time_of, time_with }
+import ./samples { Batch, FunctionId, Measure, Sample, time_ending_in, time_of, time_with }
 
 pub type Release {
   pub readonly names: ReleaseNames = ReleaseNames(),
@@ -33,6 +32,10 @@ pub fn Release.visit_tables(edit self, edit visitor: Visitor) {
 // A function that was never sampled costs nothing.
 pub fn Release.cost_of(self, name: Str) -> Cost {
   if @names.id(name) is some(id) { @profile.cost(id) } else { Cost {} }
+}
+
+pub spec fn time_spent(release: Release, measure: Measure, name: Str) -> Int {
+  if measure == :own { release.cost_of(name).own } else { release.cost_of(name).total }
 }
 
 // What the metered batches saw of a function.

@@ -16,6 +16,9 @@ pub type ReleaseName = Text where 1 <= it.size <= 128 and it.bytes.all(c => c is
 // A function's position in a table of names.
 pub type FunctionId = u32
 
+// Which samples count toward a function: those that end in it, or all that have it in their stack.
+pub type Measure = own | total
+
 // A call stack that was seen `count` times. Its outermost function comes first.
 pub data Sample { count: Count, stack: List<FunctionId> }
 

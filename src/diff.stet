@@ -1,55 +1,8 @@
-// Finds the functions that cost the most, for TOP, and those that grew the most, for DIFF.
+// DIFF: finds the functions whose cost per second observed grew the most.
 import ./growth { Usage }
-import ./profile { Cost }
-import ./protocol { Measure }
 import ./ranking { Ranking, Row, covers, is_ranked, rows_named }
-import ./release { Release }
-import ./samples { Micros }
-
-pub fn hottest(release: Release, measure: Measure, limit: Size) -> List<Row> {
-  // Each row is right, and a function that took any time is left out only for ones as hot.
-  claim result.size <= limit and is_ranked(result)
-  claim every name: Text { rows_named(result, name) <= 1 }
-  claim every row in result { shows_cost(row, release, measure) }
-  claim every name: Text {
-    time_spent(release, measure, name) == 0
-      or covers(result, limit, name, time_spent(release, measure, name))
-  }
-
-  var ranking = Ranking(limit)
-  for id, cost in release.profile.costs {
-    invariant every name: Text {
-      rows_named(ranking.best, name) <= Int(release.names.id(name) is some(done) and done < id)
-    }
-
-    invariant ranking.limit == limit
-      and every row in ranking.best { shows_cost(row, release, measure) }
-    invariant every name: Text {
-      if release.names.id(name) is some(done)
-          and done < id
-          and time_spent(release, measure, name) > 0 {
-        covers(ranking.best, limit, name, time_spent(release, measure, name))
-      }
-    }
-
-    ranking.offer(measured(cost, measure), [cost.own, cost.total], release.names.name(u32(id)))
-  }
-
-  ranking.finish()
-}
-
-spec fn time_spent(release: Release, measure: Measure, name: Str) -> Int {
-  if measure == :own { release.cost_of(name).own } else { release.cost_of(name).total }
-}
-
-spec fn shows_cost(row: Row, release: Release, measure: Measure) -> Bool {
-  cost = release.cost_of(row.name)
-  row.numbers.size == 2
-    and row.numbers[0] == cost.own
-    and row.numbers[1] == cost.total
-    and row.score == time_spent(release, measure, row.name)
-    and row.score > 0
-}
+import ./release { Release, time_spent }
+import ./samples { Measure, Micros }
 
 // Only a function that's in the later release can have grown. The two are matched by name.
 pub fn grown(before: Release, after: Release, measure: Measure, limit: Size) -> List<Row> {
@@ -94,8 +47,8 @@ pub fn grown(before: Release, after: Release, measure: Measure, limit: Size) -> 
     }
 
     name = after.names.name(u32(id))
-    earlier = usage(before, measured(before.cost_of(name), measure))
-    later = usage(after, measured(cost, measure))
+    earlier = usage(before, before.cost_of(name).measured(measure))
+    later = usage(after, cost.measured(measure))
     change = growth.between(earlier, later)
     ranking.offer(change, [change, earlier.rate(), later.rate()], name)
   }
@@ -126,10 +79,3 @@ fn usage(release: Release, cpu: Micros) -> Usage {
 }
 
 pub fn overall_rate(release: Release) -> i128 { usage(release, release.profile.root.total).rate() }
-
-fn measured(cost: Cost, measure: Measure) -> Micros {
-  match measure {
-    :own => cost.own
-    :total => cost.total
-  }
-}
