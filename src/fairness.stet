@@ -97,7 +97,8 @@ proof fn times_scale(short: Batch, long: Batch, sender: SenderNames, times: Int)
   }
 }
 
-// **Observation.** DIFF has no rows for two releases that are in proportion, in either order.
+// **Observation.** DIFF has no rows for two releases that are in proportion, in either order, and
+// gives the whole program the same rate in both.
 pub proof fn length_is_ignored(
   short: Release,
   long: Release,
@@ -108,6 +109,7 @@ pub proof fn length_is_ignored(
   require in_proportion(short, long, times), short.profile.observed_ms > 0, times > 0
   claim diff.grown(short, long, measure, limit).is_empty()
   claim diff.grown(long, short, measure, limit).is_empty()
+  claim diff.overall_rate(short) == diff.overall_rate(long)
 }
 
 // ## Cost per request

@@ -22,20 +22,14 @@ pub fn between(before: Usage, after: Usage) -> i128 {
   after.rate() - before.rate()
 }
 
-// **Observation.** Watching the same code for longer doesn't make it look dearer, or cheaper.
-pub proof fn length_is_ignored(short: Usage, long: Usage, times: Int) {
-  require long.cpu == short.cpu * times and long.observed_ms == short.observed_ms * times
+// A cost that's higher after rounding was higher before it. DIFF divides time by milliseconds
+// observed, and REGRESSIONS by requests.
+pub proof fn is_real(time_before: Int, divisor_before: Int, time_after: Int, divisor_after: Int) {
+  require time_before >= 0, time_after >= 0, divisor_before > 0, divisor_after > 0
 
-  claim between(short, long) == 0
-}
+  spec was = time_before * 1_000 / divisor_before
+  spec now = time_after * 1_000 / divisor_after
+  claim if now > was { time_after * divisor_before > time_before * divisor_after }
 
-// A rate that's higher after rounding was higher before it.
-pub proof fn is_real(cpu_before: Int, ms_before: Int, cpu_after: Int, ms_after: Int) {
-  require cpu_before >= 0, cpu_after >= 0, ms_before > 0, ms_after > 0
-
-  spec was = cpu_before * 1_000 / ms_before
-  spec now = cpu_after * 1_000 / ms_after
-  claim if now > was { cpu_after * ms_before > cpu_before * ms_after }
-
-  prove cpu_before * 1_000 * ms_after < (was + 1) * ms_before * ms_after
+  prove time_before * 1_000 * divisor_after < (was + 1) * divisor_before * divisor_after
 }

@@ -34,14 +34,6 @@ pub data Batch {
 // Samples are weighed by time and not by number, so that senders can choose their own rates.
 pub fn weight(count: Count, period: Period) -> Micros { count * period }
 
-// **Rates.** A sender that samples `times` as often sees the same code `times` as often, and that
-// weighs the same.
-pub proof fn rate_is_ignored(slow: Period, fast: Period, few: Count, many: Count, times: Int) {
-  require slow == fast * times and many == few * times
-
-  claim weight(many, fast) == weight(few, slow)
-}
-
 pub spec fn time_of(batch: [Sample], period: Period) -> Int {
   batch.sum(sample => sample.count * period)
 }
