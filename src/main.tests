@@ -36,6 +36,29 @@ fn every_report(functions: Str) -> Text {
   send("r", requests)
 }
 
+// Too much time for any release, which is found only after the stacks' names have been looked up.
+fn overflowing_batch(release: Str, stack: Str, window: Int = 5, requests: Int? = none) -> Text {
+  ending = if requests is some(count) { " {count}" } else { "" }
+  "BATCH {release} 10000000 {window} 101{ending}\n{"1000000000 {stack}\n".repeat(101)}"
+}
+
+// Returns the replies to a reader that asks for `report` three times, while "a" sends one batch in
+// two pieces and "b" sends others in one.
+fn replies_during_batches(report: Str, in_pieces: Str, at_once: Str) -> List<Text> {
+  (_, _, replies) = simulate(
+    only: [],
+    () => tasks.all(
+      () => {
+        _ = send("a", in_pieces[..in_pieces.size - 4])
+        send("a", in_pieces[in_pieces.size - 4..])
+      },
+      () => send("b", at_once),
+      () => List.filled_by(3, _ => send("r", report)),
+    ),
+  )
+  replies
+}
+
 // ## Sending
 
 test "each connection has its own table of names, which it can add to" with scenarios {
@@ -150,11 +173,6 @@ test "a batch that's refused partway through counts for nothing" with scenarios 
       == Rejection.too_much_time.reply()
     expect send("a", "BATCH v1 10000000 5 1\n{heaviest}") == "OK 1000000000000000000 10\n"
   })
-}
-
-// Too much time for any release, which is found only after the stacks' names have been looked up.
-fn overflowing_batch(release: Str, stack: Str) -> Text {
-  "BATCH {release} 10000000 5 101\n{"1000000000 {stack}\n".repeat(101)}"
 }
 
 test "a batch that's refused leaves no names behind, and begins no release" with scenarios {
@@ -397,17 +415,7 @@ test "a function's tree never shows part of a batch" with scenarios {
     batch = "BATCH v1 1 1 2\n1 0 1 2\n2 1 2\n"
     for host in ["a", "b"] { name_functions(host, "main parse read") }
     _ = send("a", batch)
-    (_, _, seen) = simulate(
-      only: [],
-      () => tasks.all(
-        () => {
-          _ = send("a", batch[..batch.size - 4])
-          send("a", batch[batch.size - 4..])
-        },
-        () => send("b", batch),
-        () => List.filled_by(3, _ => send("r", "TREE v1 9 parse\n")),
-      ),
-    )
+    seen = replies_during_batches("TREE v1 9 parse\n", batch, batch)
     replies = [1, 2, 3].map(n => "OK 2 {3 * n} {n}\n0 0 {3 * n} parse\n1 {3 * n} {3 * n} read\n")
     expect seen.all(reply => replies.has(reply))
     expect send("r", "TREE v1 9 parse\n") == replies[2]
@@ -482,17 +490,7 @@ test "a reader never sees part of a batch" with scenarios {
     batch = "BATCH v2 10 1000 2\n1 0\n2 0\n"
     for host in ["a", "b"] { name_functions(host, "main") }
     _ = send("a", "BATCH v1 10 1000 1\n3 0\n{batch}")
-    (_, _, seen) = simulate(
-      only: [],
-      () => tasks.all(
-        () => {
-          _ = send("a", batch[..batch.size - 4])
-          send("a", batch[batch.size - 4..])
-        },
-        () => send("b", batch),
-        () => List.filled_by(3, _ => send("r", "DIFF v1 v2 own 9\n")),
-      ),
-    )
+    seen = replies_during_batches("DIFF v1 v2 own 9\n", batch, batch)
     expect seen.all(reply => reply == "OK 0 30 30\n")
     expect send("r", "TOP v2 own 9\n") == "OK 1 90 3000\n90 90 main\n"
   })
@@ -596,7 +594,7 @@ test "growth has to beat its margins, and a refused batch adds only refused time
     rows = "43 42 0 43 log\n43 42 0 43 render\n"
     expect send("a", "REGRESSIONS a b own 10\n") == "OK 2 1 128 1000 1000\n{rows}"
 
-    expect send("a", "BATCH b 10000000 3000 101 5000\n{"1000000000 1\n".repeat(101)}")
+    expect send("a", overflowing_batch("b", "1", window: 3000, requests: 5000))
       == Rejection.too_much_time.reply()
     expect send("a", "REGRESSIONS a b own 10\n") == "OK 2 1 128 1000 1000 refused 0 3000\n{rows}"
 
@@ -637,17 +635,8 @@ test "a reader never sees a batch's samples without its requests" with scenarios
     batch = "BATCH v1 10 1 2 5\n1 0\n2 0\n"
     for host in ["a", "b"] { name_functions(host, "main") }
     _ = send("a", batch)
-    (_, _, seen) = simulate(
-      only: [],
-      () => tasks.all(
-        () => {
-          _ = send("a", batch[..batch.size - 4])
-          send("a", batch[batch.size - 4..])
-        },
-        () => send("b", "BATCH v1 10 1 1\n9 0\n{batch}"),
-        () => List.filled_by(3, _ => send("r", "REGRESSIONS v1 v1 own 9\n")),
-      ),
-    )
+    seen =
+      replies_during_batches("REGRESSIONS v1 v1 own 9\n", batch, "BATCH v1 10 1 1\n9 0\n{batch}")
     expect seen.all(reply => [5, 10, 15].any(n => reply == "OK 0 6000 6000 {n} {n}\n"))
     expect send("r", "REGRESSIONS v1 v1 own 9\n") == "OK 0 6000 6000 15 15\n"
   })
@@ -657,7 +646,6 @@ test "a reader never sees a batch's samples without its requests" with scenarios
 
 test "a comparison says how much of each release was refused, until it's dropped" with scenarios {
   with_server(() => {
-    heavy = "1000000000 0 1\n".repeat(101)
     refusal = Rejection.too_much_time.reply()
     expect send("a", "NAMES 2\nmain\nparse\n") == "OK 2\n"
     expect send("a", "BATCH v1 10000 1000 1\n50 0 1\n") == "OK 500000 1000\n"
@@ -665,7 +653,7 @@ test "a comparison says how much of each release was refused, until it's dropped
     expect send("a", "BATCH v2 10000 1000 0\n") == "OK 0 1000\n"
     expect send("a", "DIFF v1 v2 own 10\n") == "OK 0 250000 0\n"
 
-    expect send("a", "BATCH v2 10000000 3000 101\n{heavy}") == refusal
+    expect send("a", overflowing_batch("v2", "0 1", window: 3000)) == refusal
     expect send("a", "DIFF v1 v2 own 10\n") == "OK 0 250000 0 refused 0 3000\n"
     expect send("a", "DIFF v2 v1 own 10\n")
       == "OK 1 0 250000 refused 3000 0\n250000 0 250000 parse\n"
@@ -673,13 +661,13 @@ test "a comparison says how much of each release was refused, until it's dropped
     expect send("a", "RELEASES\n") == "OK 2\n500000 2000 2 v1\n0 1000 0 v2\n"
 
     expect send("a", "BATCH v2 10000 1000 1\n60 0 1\n") == "OK 600000 2000\n"
-    expect send("a", "BATCH v2 10000000 500 101\n{heavy}") == refusal
+    expect send("a", overflowing_batch("v2", "0 1", window: 500)) == refusal
     expect send("a", "DIFF v1 v2 own 10\n")
       == "OK 1 250000 300000 refused 0 3500\n50000 250000 300000 parse\n"
     expect send("a", "DROP v2\nBATCH v2 10000 1000 0\n") == "OK\nOK 0 1000\n"
     expect send("a", "DIFF v1 v2 own 10\n") == "OK 0 250000 0\n"
 
-    expect send("a", "BATCH v3 10000000 3000 101\n{heavy}") == refusal
+    expect send("a", overflowing_batch("v3", "0 1", window: 3000)) == refusal
     expect send("a", "DIFF v1 v3 own 10\n") == Rejection.no_release.reply()
     expect send("a", "BATCH v3 10000 1000 0\n") == "OK 0 1000\n"
     expect send("a", "DIFF v1 v3 own 10\n") == "OK 0 250000 0\n"
@@ -699,10 +687,8 @@ fn send_fated(release: Str, window: Window, fate: Fate) {
   whole = "BATCH {release} 1 {window} 1\n{window} 0\n"
   match fate {
     :taken => expect send("a", whole).starts_with("OK ")
-    :too_heavy => expect send(
-      "a",
-      "BATCH {release} 10000000 {window} 101\n{"1000000000 0\n".repeat(101)}",
-    ) == Rejection.too_much_time.reply()
+    :too_heavy =>
+      expect send("a", overflowing_batch(release, "0", window)) == Rejection.too_much_time.reply()
     :short_of_memory => expect send("a", whole) == Rejection.out_of_memory.reply()
     :unreadable => expect send("a", whole.replace(" 0\n", " 9\n")) == Rejection.bad_id.reply()
     :cut_off => expect send("a", whole.trim_end()) == ""
@@ -712,36 +698,37 @@ fn send_fated(release: Str, window: Window, fate: Fate) {
   close("a")
 }
 
-data Tally { observed: Int = 0, refused: Int = 0 }
+// The windows of a release's batches, added up by what became of them.
+data WindowSums { observed: Int = 0, refused: Int = 0 }
 
 test "every window that a release is sent is either observed or shown as refused" (events: Events)
     with scenarios {
   with_server(() => {
-    var tallies = Map<Text, Tally>()
+    var windows = Map<Text, WindowSums>()
     for event in [Event.batch(:v1, 1, :taken), :batch(:v2, 1, :taken)][..] + events {
       match event {
         :drop(release) => {
           _ = send("r", "DROP {release.name}\n")
-          tallies.swap_remove(release.name)
+          windows.swap_remove(release.name)
         }
         :batch(release, window, fate) => {
           send_fated(release.name, window, fate)
           if fate == :taken {
-            tallies.get_or_insert(release.name, Tally {}).observed += window
+            windows.get_or_insert(release.name, WindowSums {}).observed += window
           }
 
-          if fate is :too_heavy | :short_of_memory and edit tallies.get(release.name) is some(it) {
+          if fate is :too_heavy | :short_of_memory and edit windows.get(release.name) is some(it) {
             it.refused += window
           }
         }
       }
 
-      rows = tallies
+      rows = windows
         .map((name, it) => "{it.observed} {it.observed} 1 {name}\n")
         .sorted_by(row => row.last_bytes(3))
       expect send("r", "RELEASES\n") == "OK {rows.size}\n{rows.join("")}"
-      for before, a in tallies {
-        for after, b in tallies {
+      for before, a in windows {
+        for after, b in windows {
           warning = if a.refused + b.refused > 0 { " refused {a.refused} {b.refused}" } else { "" }
           expect send("r", "DIFF {before} {after} own 9\n") == "OK 0 1000 1000{warning}\n"
         }
