@@ -42,6 +42,7 @@ pub fn Node.toll(self, limit: Size) -> Micros {
   @list_credits(edit credits)
   if credits.size <= limit { return 0 }
   credits.sort()
+  proof toll_is_exact(credits, credits.size - limit - 1)
   credits[credits.size - limit - 1]
 }
 

@@ -71,6 +71,17 @@ proof fn credit_covers_toll(calls: [Call], toll: Micros) {
   }
 }
 
+proof fn toll_is_exact(credits: [Micros], at: Int) {
+  require credits.is_sorted(), 0 <= at < credits.size
+
+  spec toll = credits[at]
+  claim credits.count(it => it > toll) < credits.size - at <= credits.count(it => it > toll - 1)
+
+  // None up to `at` is above the toll, and none from there on is below it.
+  prove credits[..at + 1].count(it => it > toll) == 0
+  prove credits[at..].count(it => it > toll - 1) == credits.size - at
+}
+
 proof fn cutoff_is_exact(ranks: [Rank], at: Int) {
   require ranks.is_sorted(), 0 <= at < ranks.size
   claim every cutoff: Rank {
