@@ -52,15 +52,12 @@ fn Node.merged_sorted(self, batch: [Sample], period: Period, depth: Size) -> Nod
     invariant merge.has_reached(own, calls, next_call, start)
 
     function = batch[start].stack.get(depth) else {
-      proof stack_is_own(merge, own, calls, next_call, start)
       own += samples.weight(batch[start].count, period)
       start += 1
       continue
     }
 
     while next_call < @calls.size and @calls[next_call].function < function {
-      invariant merge.has_reached(own, calls, next_call, start)
-
       proof call_is_kept(merge, own, calls, next_call, start)
       calls.push(@calls[next_call])
       next_call += 1

@@ -24,18 +24,6 @@ spec fn Merge.has_reached(self, own: Int, calls: [Call], next_call: Int, start: 
     and credit_in(calls) == credit_in(was) + time_in_frames(done, @period, @depth)
 }
 
-// A stack that ends at this node adds to its own time.
-proof fn stack_is_own(merge: Merge, own: Int, calls: [Call], next_call: Int, start: Int) {
-  require merge.has_reached(own, calls, next_call, start)
-  require start < merge.batch.size, merge.batch[start].stack.size == merge.depth
-  claim merge.has_reached(
-    own + merge.batch[start].count * merge.period,
-    calls,
-    next_call,
-    start + 1,
-  )
-}
-
 // A call that comes before all of the stacks that are left stays as it is.
 proof fn call_is_kept(merge: Merge, own: Int, calls: [Call], next_call: Int, start: Int) {
   require merge.has_reached(own, calls, next_call, start), is_sorted_from(merge.batch, merge.depth)

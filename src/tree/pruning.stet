@@ -62,12 +62,7 @@ fn Node.list_credits(self, edit credits: List<Micros>) {
       == (old credits).count(it => it > toll) + count_spared(@calls, toll)
   }
 
-  for at, call in @calls {
-    invariant every toll: Int {
-      credits.count(it => it > toll)
-        == (old credits).count(it => it > toll) + count_spared(@calls[..at], toll)
-    }
-
+  for call in @calls {
     credits.push(call.node.credit())
     call.node.list_credits(edit credits)
   }

@@ -77,8 +77,10 @@ proof fn toll_is_exact(credits: [Micros], at: Int) {
   spec toll = credits[at]
   claim credits.count(it => it > toll) < credits.size - at <= credits.count(it => it > toll - 1)
 
-  // None up to `at` is above the toll, and none from there on is below it.
+  // None up to `at` is above the toll.
   prove credits[..at + 1].count(it => it > toll) == 0
+
+  // None from there on is below it.
   prove credits[at..].count(it => it > toll - 1) == credits.size - at
 }
 
