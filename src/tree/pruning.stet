@@ -180,7 +180,7 @@ fn Node.list_ranks(self, depth: Int, edit ranks: List<Rank>) {
 
 // Returns the tree with every branch that neither outranks `cutoff` nor is spared by a toll folded
 // into its parent's `folded`. If there's a toll, the rest pay as much of it as they can.
-fn Node.above(self, cutoff: Rank, toll: Micros?, depth: Int) -> Node {
+fn Node.above(self, cutoff: Rank, toll: Micros?, depth: Size) -> Node {
   spec due = toll else 0
   claim result.total == @total and result.own == @own
   claim result.credit() == max(@credit() - due, 0)
@@ -206,10 +206,10 @@ fn Node.above(self, cutoff: Rank, toll: Micros?, depth: Int) -> Node {
     // So far, a call has been kept exactly when it stays, and cut in the same way.
     invariant are_cut(@calls[..at], calls, cutoff, toll, depth)
 
-    is_spared = toll is some(amount) and call.node.credit() > amount
-    if rank(call.node.value, depth) > cutoff or is_spared {
-      child = call.node.above(cutoff, toll, depth + 1)
-      calls.push(Call { function: call.function, node: Frozen.of(child) })
+    if rank(call.node.value, depth) > cutoff
+        or (toll is some(amount) and call.node.credit() > amount) {
+      child = Frozen.of(call.node.above(cutoff, toll, depth + 1))
+      calls.push(Call { function: call.function, node: child })
     } else {
       proof credit_covers_toll(call.node.calls, due)
       folded += call.node.total
